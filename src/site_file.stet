@@ -1,0 +1,174 @@
+// Reads the text file that describes a site. README.md gives the format.
+import unicode
+import ./rock_class { Rqd }
+import ./site {
+  Borehole, Chainage, Depth, Elevation, Fault, Formation, Interval, Metres, Point, Run, Site, Span,
+}
+
+// The line is none if the problem is with the file as a whole.
+pub data InvalidSite { line: Int?, message: Text }
+
+type InvalidLine { message: Text }
+
+// What the lines so far have said. The last borehole is the one that is being logged.
+type Draft {
+  title: Text? = none,
+  formation_names: List<Text> = [],
+  formations_by_key: Map<Text, Formation> = Map(),
+  boreholes: List<Borehole> = [],
+  faults: List<Fault> = [],
+}
+
+pub fn parse(text: Str) -> Site {
+  var draft = Draft {}
+  for index, line in text.trim_prefix("\u{feff}").lines() {
+    draft.add_line(line) catch e { fail InvalidSite { line: index + 1, message: e.message } }
+  }
+
+  draft.finish()
+}
+
+fn Draft.add_line(edit self, line: Str) {
+  all_words = line.words().list()
+  words = all_words[..all_words.find_where(word => word.starts_with("#")) else all_words.size]
+  if words.is_empty() { return }
+
+  match words[0] {
+    "title" => @set_title(words[1..])
+    "borehole" => @add_borehole(words[1..])
+    "formation" => @add_interval(words[1..])
+    "run" => @add_run(words[1..])
+    "fault" => @add_fault(words[1..])
+    else => refuse("expected title, borehole, formation, run or fault, but found {words[0]}")
+  }
+}
+
+fn Draft.set_title(edit self, words: [Str]) {
+  if words.is_empty() { refuse("expected: title TEXT") }
+  if @title is not none { refuse("there is already a title") }
+  @title = words.join(" ")
+}
+
+fn Draft.add_borehole(edit self, words: [Str]) {
+  [name, chainage, collar] = words else refuse("expected: borehole NAME CHAINAGE ELEVATION")
+  hole = Borehole { name, chainage: parse_chainage(chainage), collar: parse_elevation(collar) }
+  for other in @boreholes {
+    if other.name == hole.name { refuse("there is already a borehole named {name}") }
+    if other.chainage == hole.chainage { refuse("{name} is at the same chainage as {other.name}") }
+  }
+
+  @boreholes.push(hole)
+}
+
+fn Draft.add_interval(edit self, words: [Str]) {
+  [top, bottom, _, ..] = words else refuse("expected: formation FROM TO NAME")
+  span = parse_span(top, bottom)
+  formation = @formation_named(words[2..].join(" "))
+  edit hole = @boreholes.last() else refuse("a formation has to come after its borehole")
+  if hole.intervals.first_where(other => other.span.overlaps(span)) is some(other) {
+    refuse("this overlaps the formation from {other.span.text()}")
+  }
+
+  at = hole.intervals.partition_point(other => other.span.top < span.top)
+  hole.intervals.insert(at, Interval { span, formation })
+}
+
+fn Draft.add_run(edit self, words: [Str]) {
+  [top, bottom, rqd] = words else refuse("expected: run FROM TO RQD")
+  run = Run { span: parse_span(top, bottom), rqd: parse_rqd(rqd) }
+  edit hole = @boreholes.last() else refuse("a run has to come after its borehole")
+  if hole.runs.first_where(other => other.span.overlaps(run.span)) is some(other) {
+    refuse("this overlaps the run from {other.span.text()}")
+  }
+
+  at = hole.runs.partition_point(other => other.span.top < run.span.top)
+  hole.runs.insert(at, run)
+}
+
+fn Draft.add_fault(edit self, words: [Str]) {
+  if words.size != 5 {
+    refuse("expected: fault NAME CHAINAGE ELEVATION CHAINAGE ELEVATION")
+  }
+
+  name = words[0]
+  from = Point { chainage: parse_chainage(words[1]), elevation: parse_elevation(words[2]) }
+  to = Point { chainage: parse_chainage(words[3]), elevation: parse_elevation(words[4]) }
+  if from == to { refuse("a fault needs two different points") }
+  if @faults.any(other => other.name == name) { refuse("there is already a fault named {name}") }
+  @faults.push(Fault { name, from, to })
+}
+
+// The drawing is lettered in capitals, so names that differ only in case are one formation.
+fn Draft.formation_named(edit self, name: Str) -> Formation {
+  key = unicode.name_key(name)
+  if @formations_by_key.get(key) is some(known) { return known }
+
+  formation = Formation(@formation_names.size)
+  @formation_names.push(name)
+  @formations_by_key[key] = formation
+  formation
+}
+
+fn Draft.finish(self) -> Site {
+  var boreholes = @boreholes.sorted_by(hole => hole.chainage)
+  for edit hole in boreholes {
+    if hole.intervals.is_empty() {
+      fail InvalidSite { line: none, message: "borehole {hole.name} has no formations" }
+    }
+
+    hole.intervals = joined(hole.intervals)
+  }
+
+  if boreholes.size < 2 {
+    fail InvalidSite { line: none, message: "a section needs at least two boreholes" }
+  }
+
+  Site { title: @title, formation_names: @formation_names, boreholes, faults: @faults }
+}
+
+// Where two intervals of one formation touch there's no contact, and a run may cross.
+fn joined(intervals: [Interval]) -> List<Interval> {
+  var whole = List<Interval>()
+  for next in intervals {
+    if edit whole.last() is some(last)
+        and last.formation == next.formation
+        and last.span.bottom == next.span.top {
+      last.span = Span { top: last.span.top, bottom: next.span.bottom }
+    } else {
+      whole.push(next)
+    }
+  }
+
+  whole
+}
+
+fn parse_span(top_word: Str, bottom_word: Str) -> Span {
+  top = parse_depth(top_word)
+  bottom = parse_depth(bottom_word)
+  if top >= bottom { refuse("the second depth has to be greater than the first") }
+  Span { top, bottom }
+}
+
+fn parse_rqd(word: Str) -> Rqd {
+  if word.to_int() is some(number) and Rqd.of(number) is some(rqd) { return rqd }
+  refuse("an RQD is a whole number from 0 to 100, but found {word}")
+}
+
+fn parse_chainage(word: Str) -> Chainage {
+  Chainage.of(parse_millimetres(word)) else refuse("a chainage has to be within 1,000,000 m of 0")
+}
+
+fn parse_elevation(word: Str) -> Elevation {
+  Elevation.of(parse_millimetres(word)) else refuse("an elevation has to be within 100,000 m of 0")
+}
+
+fn parse_depth(word: Str) -> Depth {
+  Depth.of(parse_millimetres(word)) else refuse("a depth has to be from 0 to 100,000 m")
+}
+
+fn parse_millimetres(word: Str) -> Int {
+  metres = Metres.read(word) else refuse("expected metres, to at most 3 decimals, but found {word}")
+  metres.units
+}
+
+fn refuse(message: Str) -> never { fail InvalidLine { message } }

@@ -1,0 +1,91 @@
+const two_holes = """
+  borehole A 0 100
+  formation 0 20 Shale
+  borehole B 50 100
+  formation 0 20 Shale
+  run 3 6 70
+
+  """
+
+fn problem_in(text: Str) -> InvalidSite? {
+  _ = parse(text) catch e { return e }
+  none
+}
+
+test "reads each kind of line, and sorts what is out of order" {
+  parsed = parse("""
+    title North  portal  # a comment
+    fault F1 10 100 20.5 -3
+
+    borehole BH#2 80 101.25
+      run 3 4.5 0
+      run 1.5 3 100
+      formation 2 9 Red sandstone
+      formation 0 2 Till
+    borehole BH#1 -5 99
+      formation 0 7 RED  SANDSTONE
+    """)
+  expect parsed.title == "North portal"
+  expect parsed.formation_names == ["Red sandstone", "Till"]
+  expect parsed.faults[0].to == Point { chainage: 20_500, elevation: -3000 }
+  expect parsed.boreholes[0].intervals[0].formation == Formation(0)
+  expect parsed.boreholes[1] == Borehole {
+    name: "BH#2",
+    chainage: 80_000,
+    collar: 101_250,
+    intervals: [
+      Interval { span: Span { top: 0, bottom: 2000 }, formation: Formation(1) },
+      Interval { span: Span { top: 2000, bottom: 9000 }, formation: Formation(0) },
+    ],
+    runs: [
+      Run { span: Span { top: 1500, bottom: 3000 }, rqd: 100 },
+      Run { span: Span { top: 3000, bottom: 4500 }, rqd: 0 },
+    ],
+  }
+}
+
+test "reads a file that was saved on Windows" {
+  expect parse("\u{feff}" + two_holes.replace("\n", "\r\n")) == parse(two_holes)
+}
+
+test "joins intervals of one formation only where they touch" {
+  hole = parse(two_holes + "formation 20 30 Shale\nformation 31 40 Shale").boreholes[1]
+  expect hole.intervals.map(interval => interval.span.text()) == ["0 to 30 m", "31 to 40 m"]
+}
+
+test "refuses a bad line, and says which" {
+  (line, message) = each(
+    ("rum 0 1 50", "expected title, borehole, formation, run or fault, but found rum"),
+    ("title", "expected: title TEXT"),
+    ("borehole C 10", "expected: borehole NAME CHAINAGE ELEVATION"),
+    ("borehole A 10 100", "there is already a borehole named A"),
+    ("borehole C 50.0 90", "C is at the same chainage as B"),
+    ("borehole C 1000000.001 0", "a chainage has to be within 1,000,000 m of 0"),
+    ("borehole C 9 -100000.001", "an elevation has to be within 100,000 m of 0"),
+    ("formation 20 30", "expected: formation FROM TO NAME"),
+    ("formation 19.999 30 Tuff", "this overlaps the formation from 0 to 20 m"),
+    ("run 0 1", "expected: run FROM TO RQD"),
+    ("run 0 9 50", "this overlaps the run from 3 to 6 m"),
+    ("run 4 5 50", "this overlaps the run from 3 to 6 m"),
+    ("run 7 7 50", "the second depth has to be greater than the first"),
+    ("run -1 1 50", "a depth has to be from 0 to 100,000 m"),
+    ("run 0 1.0005 50", "expected metres, to at most 3 decimals, but found 1.0005"),
+    ("run 0 1 101", "an RQD is a whole number from 0 to 100, but found 101"),
+    ("run 0 1 -1", "an RQD is a whole number from 0 to 100, but found -1"),
+    ("run 0 1 49.5", "an RQD is a whole number from 0 to 100, but found 49.5"),
+    ("fault F 1 2 3", "expected: fault NAME CHAINAGE ELEVATION CHAINAGE ELEVATION"),
+    ("fault F 1 2 1.0 2", "a fault needs two different points"),
+  )
+  expect problem_in(two_holes + line) == InvalidSite { line: 6, message }
+}
+
+test "refuses lines that don't fit together" {
+  expect problem_in("run 0 1 50")?.message == "a run has to come after its borehole"
+  expect problem_in("formation 0 1 Tuff")?.message == "a formation has to come after its borehole"
+  expect problem_in("title A\ntitle B")?.message == "there is already a title"
+  expect problem_in("fault F 0 0 1 1\nfault F 0 0 2 1")?.message
+    == "there is already a fault named F"
+  expect problem_in(two_holes + "borehole C 9 9")?.message == "borehole C has no formations"
+  expect problem_in(each("", "borehole A 0 0\nformation 0 1 Tuff"))
+    == InvalidSite { line: none, message: "a section needs at least two boreholes" }
+}
