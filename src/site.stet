@@ -45,6 +45,8 @@ pub fn metres_text(millimetres: Int) -> Text {
 
 pub fn Span.text(self) -> Text { "{metres_text(@top)} to {metres_text(@bottom)} m" }
 
+pub fn Span.middle(self) -> Depth { (@top + @bottom) / 2 }
+
 pub fn Span.overlaps(self, other: Span) -> Bool { @top < other.bottom and other.top < @bottom }
 
 pub fn Site.formation_name(self, formation: Formation) -> Str { @formation_names[Int(formation)] }

@@ -1,0 +1,204 @@
+// Finds the formation at a point between two boreholes, within one fault block.
+//
+// Contacts that both holes logged are joined by straight ties. Between two ties the bedding fans
+// from one to the other, and beyond the outermost it runs parallel to that one. With no ties it's
+// level.
+import ./matching { Bed, Beds, Match }
+import ./site { Borehole, Chainage, Elevation, Formation, Interval, Point, Span }
+
+// The part of a borehole's log that is in the block. It has no stretch if the hole isn't in it.
+pub type Column { chainage: Chainage, collar: Elevation, stretch: Span?, beds: List<Interval> }
+
+// A line along the bedding, by the depth at which it reaches each hole. That may be above the
+// collar or below the end of the log.
+pub data Tie { left: Int, right: Int }
+
+// A point's formation, and the line along the bedding that passes through the point.
+pub data Placement { formation: Formation, bedding: Tie }
+
+// The ties run from the top down. They may meet at a hole, where a bed pinches out, but never
+// cross.
+pub type Correlation { left: Column, right: Column, ties: List<Tie> }
+
+pub fn Column.new(hole: Borehole, stretch: Span?) -> Column {
+  beds = hole.intervals.filter_map(interval => {
+    inside = try stretch
+    if not interval.span.overlaps(inside) { return none }
+    top = max(interval.span.top, inside.top)
+    bottom = min(interval.span.bottom, inside.bottom)
+    Interval { span: Span { top, bottom }, formation: interval.formation }
+  })
+
+  Column { chainage: hole.chainage, collar: hole.collar, stretch, beds }
+}
+
+fn Column.reaches(self, depth: Int) -> Bool {
+  @stretch is some(span) and span.top <= depth < span.bottom
+}
+
+fn Column.formation_at(self, depth: Int) -> Formation? {
+  bed = try @beds.get(@beds.partition_point(bed => bed.span.bottom <= depth))
+  if bed.span.top <= depth { bed.formation } else { none }
+}
+
+fn Column.beds_to_match(self) -> List<Bed> {
+  @beds.map(bed => Bed { formation: bed.formation, elevation: @collar - bed.span.middle() })
+}
+
+// The top of the first bed and the bottom of the last are just where the column ends, at the
+// ground, a fault or the end of the hole. Every other boundary is a contact.
+fn Column.has_contact_above(self, beds: Beds) -> Bool { beds.first > 0 }
+fn Column.has_contact_below(self, beds: Beds) -> Bool { beds.last < @beds.size - 1 }
+
+fn Column.lenses(self, beds: Beds, host: Formation) -> List<Span> {
+  @beds[beds.first..beds.last].filter(bed => bed.formation != host).map(bed => bed.span)
+}
+
+pub fn Correlation.new(take left: Column, take right: Column) -> Correlation {
+  require left.chainage < right.chainage
+
+  matches = matching.match_beds(left.beds_to_match(), right.beds_to_match())
+  var correlation = Correlation { left, right, ties: [] }
+  correlation.add_ties(correlation.shared_contacts(matches))
+  correlation.add_ties(correlation.contacts_past_an_end(matches))
+  correlation.add_ties(correlation.lens_tips(matches))
+  correlation
+}
+
+fn Correlation.add_ties(edit self, take more: List<Tie>) {
+  @ties.append(more)
+  @ties.sort_by(tie => (tie.left, tie.right))
+}
+
+fn Correlation.top_of(self, pair: Match) -> Tie {
+  Tie { left: @left.beds[pair.left.first].span.top, right: @right.beds[pair.right.first].span.top }
+}
+
+fn Correlation.bottom_of(self, pair: Match) -> Tie {
+  left = @left.beds[pair.left.last].span.bottom
+  Tie { left, right: @right.beds[pair.right.last].span.bottom }
+}
+
+fn Correlation.shared_contacts(self, matches: [Match]) -> List<Tie> {
+  var ties = List<Tie>()
+  for pair in matches {
+    if @left.has_contact_above(pair.left) and @right.has_contact_above(pair.right) {
+      ties.push(@top_of(pair))
+    }
+
+    if @left.has_contact_below(pair.left) and @right.has_contact_below(pair.right) {
+      ties.push(@bottom_of(pair))
+    }
+  }
+
+  ties
+}
+
+// Where one hole logged a contact and the other column ended first, the contact follows the
+// bedding. It's made steeper only if it would cut through what the other hole logged.
+fn Correlation.contacts_past_an_end(self, matches: [Match]) -> List<Tie> {
+  var ties = List<Tie>()
+  for pair in matches {
+    top = @top_of(pair)
+    match (@left.has_contact_above(pair.left), @right.has_contact_above(pair.right)) {
+      (true, false) => ties.push(Tie { ..top, right: min(top.right, @from_left(top.left)) })
+      (false, true) => ties.push(Tie { ..top, left: min(top.left, @from_right(top.right)) })
+      else => {}
+    }
+
+    base = @bottom_of(pair)
+    match (@left.has_contact_below(pair.left), @right.has_contact_below(pair.right)) {
+      (true, false) => ties.push(Tie { ..base, right: max(base.right, @from_left(base.left)) })
+      (false, true) => ties.push(Tie { ..base, left: max(base.left, @from_right(base.right)) })
+      else => {}
+    }
+  }
+
+  ties
+}
+
+// A lens thins along the bedding, to nothing at the other hole.
+fn Correlation.lens_tips(self, matches: [Match]) -> List<Tie> {
+  var ties = List<Tie>()
+  for pair in matches {
+    for lens in @left.lenses(pair.left, pair.formation) {
+      right = @from_left(lens.middle())
+      ties.extend([Tie { left: lens.top, right }, Tie { left: lens.bottom, right }])
+    }
+
+    for lens in @right.lenses(pair.right, pair.formation) {
+      left = @from_right(lens.middle())
+      ties.extend([Tie { left, right: lens.top }, Tie { left, right: lens.bottom }])
+    }
+  }
+
+  ties
+}
+
+// These follow the bedding from a depth in one hole to the other hole.
+fn Correlation.from_left(self, depth: Int) -> Int {
+  @bedding_at(@left.chainage, @left.collar - depth).tie.right
+}
+
+fn Correlation.from_right(self, depth: Int) -> Int {
+  @bedding_at(@right.chainage, @right.collar - depth).tie.left
+}
+
+// A line along the bedding, and whether its bed thins to nothing at either hole.
+data Bedding { tie: Tie, pinched_left: Bool = false, pinched_right: Bool = false }
+
+fn Correlation.bedding_at(self, chainage: Int, elevation: Int) -> Bedding {
+  if @ties.is_empty() {
+    return Bedding { tie: Tie { left: @left.collar - elevation, right: @right.collar - elevation } }
+  }
+
+  // Depths at this chainage are kept multiplied by the width, so that they're exact.
+  width = @right.chainage - @left.chainage
+  along = chainage - @left.chainage
+  depth = blend(@left.collar, @right.collar, along, width) - elevation * width
+  above = @ties.partition_point(tie => blend(tie.left, tie.right, along, width) <= depth)
+  upper = @ties[max(above - 1, 0)]
+  upper_depth = blend(upper.left, upper.right, along, width)
+  if above == 0 or above == @ties.size {
+    shift = (depth - upper_depth).floor_div(width)
+    return Bedding { tie: Tie { left: upper.left + shift, right: upper.right + shift } }
+  }
+
+  lower = @ties[above]
+  part = depth - upper_depth
+  thickness = blend(lower.left, lower.right, along, width) - upper_depth
+  Bedding {
+    tie: Tie {
+      left: upper.left + share(lower.left - upper.left, part, thickness),
+      right: upper.right + share(lower.right - upper.right, part, thickness),
+    },
+    pinched_left: lower.left == upper.left,
+    pinched_right: lower.right == upper.right,
+  }
+}
+
+// The value that is `along` of the way from `left` to `right`, multiplied by `width`.
+pub fn blend(left: Int, right: Int, along: Int, width: Int) -> Int {
+  left * (width - along) + right * along
+}
+
+fn share(length: Int, part: Int, whole: Int) -> Int { Int(i128(length) * part / whole) }
+
+// Follows the bedding to the nearer hole that it reaches, and takes the formation logged there.
+pub fn Correlation.place(self, point: Point) -> Placement? {
+  require @left.chainage <= point.chainage <= @right.chainage
+
+  Bedding { tie, pinched_left, pinched_right } = @bedding_at(point.chainage, point.elevation)
+  reaches_left = not pinched_left and @left.reaches(tie.left)
+  reaches_right = not pinched_right and @right.reaches(tie.right)
+  left_is_nearer = point.chainage - @left.chainage <= @right.chainage - point.chainage
+  formation = if reaches_left and (left_is_nearer or not reaches_right) {
+    @left.formation_at(tie.left)
+  } else if reaches_right {
+    @right.formation_at(tie.right)
+  } else {
+    none
+  }
+
+  Placement { formation: try formation, bedding: tie }
+}
