@@ -18,7 +18,7 @@ const pair_score = 1_000_000_000
 pub fn match_beds(left: [Bed], right: [Bed]) -> List<Match> {
   pairs = best_pairs(left, right)
   var matches = List<Match>(), left_from = 0, right_from = 0
-  for at, (i, j) in pairs {
+  for at, (i, _) in pairs {
     (left_to, right_to) = pairs.get(at + 1) else (left.size, right.size)
     formation = left[i].formation
     found = Match {
