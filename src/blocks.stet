@@ -10,13 +10,15 @@ pub type Block = List<Side>
 
 // This is positive to the fault's left and negative to its right, and grows with the distance.
 pub fn offset(fault: Fault, point: Point) -> Int {
+  claim if point == fault.from or point == fault.to { result == 0 }
+
   (fault.to.chainage - fault.from.chainage) * (point.elevation - fault.from.elevation)
     - (fault.to.elevation - fault.from.elevation) * (point.chainage - fault.from.chainage)
 }
 
 // The side of the straight piece from `start` to `end`. It may touch the fault with one end, but
 // it's on neither side if it crosses the fault or lies along it.
-fn side_of(fault: Fault, start: Point, end: Point) -> Side {
+pub fn side_of(fault: Fault, start: Point, end: Point) -> Side {
   low = min(offset(fault, start), offset(fault, end))
   high = max(offset(fault, start), offset(fault, end))
   if low >= 0 and high > 0 { :left } else if high <= 0 and low < 0 { :right } else { :neither }
@@ -24,6 +26,12 @@ fn side_of(fault: Fault, start: Point, end: Point) -> Side {
 
 // Returns none if the piece crosses a fault or lies along one.
 pub fn block_of_piece(faults: [Fault], start: Point, end: Point) -> Block? {
+  claim (result is none) == any fault in faults { side_of(fault, start, end) is :neither }
+  claim if result is some(block) {
+    block.size == faults.size
+      and every i in 0..faults.size { block[i] == side_of(faults[i], start, end) }
+  }
+
   sides = faults.map(fault => side_of(fault, start, end))
   if sides.has(:neither) { none } else { sides }
 }

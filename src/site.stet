@@ -37,7 +37,11 @@ pub data Site {
   formation_names: List<Text>,
   boreholes: List<Borehole>,
   faults: List<Fault>,
-} where boreholes.size >= 2
+} where boreholes.size >= 2 and boreholes.all(hole => has_one_formation_per_depth(hole))
+
+fn has_one_formation_per_depth(hole: Borehole) -> Bool {
+  hole.intervals.all(a => hole.intervals.all(b => a == b or not a.span.overlaps(b.span)))
+}
 
 pub fn metres_text(millimetres: Int) -> Text {
   Metres.units(millimetres).text().without_trailing_zeros()
