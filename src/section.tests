@@ -1,0 +1,175 @@
+import ./site { Run }
+import ./site_file
+
+// What is at a chainage and an elevation, in metres.
+fn seen(logs: Str, chainage: Int, elevation: Int) -> Text {
+  section = Section(site_file.parse(logs))
+  match section.ground_at(Point { chainage: chainage * 1000, elevation: elevation * 1000 }) {
+    :outside => "outside"
+    :unknown => "unknown"
+    :known(formation, none) => "{section.cores.site.formation_name(formation)}, no source"
+    :known(formation, some(found)) => "{section.cores.site.formation_name(formation)} {found.rqd}"
+  }
+}
+
+const dipping = """
+  borehole A 0 100
+  formation 0 5 Till
+  formation 5 20 Shale
+  formation 20 60 Granite
+  run 5 20 10
+  run 20 60 80
+  borehole B 100 100
+  formation 0 5 Till
+  formation 5 40 Shale
+  formation 40 50 Granite
+  run 5 40 30
+  run 40 50 100
+
+  """
+
+test "a value follows its dipping formation, and not the level" {
+  expect seen(dipping, 50, 71) == "Shale 20"
+  expect seen(dipping, 50, 69) == "Granite 90"
+  expect seen(dipping, 100, 55) == "Granite 100"
+}
+
+test "a formation that wasn't cored has no value" {
+  expect seen(dipping, 50, 98) == "Till, no source"
+}
+
+test "the section ends at the ground, the outer holes and the ends of the logs" {
+  expect seen(dipping, 50, 101) == "outside"
+  expect seen(dipping, each(-1, 101), 80) == "outside"
+  expect seen(dipping, 50, 46) == "Granite 90"
+  expect seen(dipping, 50, 44) == "unknown"
+}
+
+test "each side of a fault has only its own hole's values" {
+  faulted = dipping + "fault F 30 100 30 0"
+  expect seen(faulted, 29, 70) == "Granite 80"
+  expect seen(faulted, 30, 70) == "unknown"
+  expect seen(faulted, 31, 70) == "Shale 30"
+}
+
+test "a block with no borehole is unknown" {
+  expect seen(dipping + "fault F 30 100 30 0\nfault G 60 100 65 0", 45, 70) == "unknown"
+}
+
+test "the largest lengths don't overflow" {
+  logs = """
+    fault F -1000000 -100000 1000000 -99999
+    fault G 1000000 100000 999999 -100000
+    borehole A -1000000 100000
+    formation 0 1 Till
+    formation 1 100000 Shale
+    run 1 2 100
+    run 99999 100000 100
+    borehole B 999990 -1
+    formation 0 9 Till
+    formation 9 100000 Shale
+    run 9 10 100
+    run 90000 99000 100
+    """
+  expect seen(logs, 0, 0) == "Shale 100"
+}
+
+// Sites on a coarse grid, so that runs, contacts and faults often meet exactly.
+type Step = Int where 0 <= it <= 8
+type Length = Int where 1 <= it <= 3
+type Rock = a | b | c
+data Hole { collar: Step, beds: List<(Length, Rock)>, runs: List<(Length, Rqd?)> }
+data Line { x: Step, y: Step, dx: Step, dy: Length }
+
+fn logs_of(holes: [Hole], lines: [Line]) -> Text {
+  var logs = ""
+  for i, line in lines.first_items(3) {
+    logs += "fault F{i} {line.x} {line.y} {line.x + line.dx - 4} {line.y - line.dy}\n"
+  }
+
+  for i, hole in holes {
+    logs += "borehole H{i} {i * 4} {hole.collar}\nformation 0 2 a\n"
+    var depth = 2
+    for (length, rock) in hole.beds.first_items(6) {
+      logs += "formation {depth} {depth + length} {rock}\n"
+      depth += length
+    }
+
+    depth = 0
+    for (length, value) in hole.runs.first_items(8) {
+      if value is some(rqd) { logs += "run {depth} {depth + length} {rqd}\n" }
+      depth += length
+    }
+  }
+
+  logs
+}
+
+// How far a point is to the right of a fault. This doesn't use the program's geometry.
+fn right_of(fault: Fault, chainage: Int, elevation: Int) -> F64 {
+  run = F64((fault.to.chainage - fault.from.chainage) * (elevation - fault.from.elevation))
+  F64(chainage - fault.from.chainage) - run / F64(fault.to.elevation - fault.from.elevation)
+}
+
+fn logged_at(hole: Borehole, depth: Int) -> Formation? {
+  hole.intervals.first_where(bed => bed.span.top <= depth < bed.span.bottom)?.formation
+}
+
+// Tries each half metre of the run.
+fn may_use(faults: [Fault], hole: Borehole, run: Run, formation: Formation, point: Point) -> Bool {
+  for depth in run.span.top + 1..run.span.bottom by 499 {
+    if logged_at(hole, depth) != formation { return false }
+    for fault in faults {
+      core = right_of(fault, hole.chainage, hole.collar - depth)
+      if core * right_of(fault, point.chainage, point.elevation) <= 0 { return false }
+    }
+  }
+
+  true
+}
+
+test "changing every run that a point may not use leaves the point as it was" (
+  holes: [Hole; 3],
+  lines: List<Line>,
+  x: Step,
+) {
+  logged = site_file.parse(logs_of(holes, lines))
+  section = Section(logged)
+  for y in -4..8 {
+    point = Point { chainage: x * 1000, elevation: y * 1000 + 250 }
+    :known(formation, found) = section.ground_at(point) else continue
+    var boreholes = copy logged.boreholes
+    for at, hole in logged.boreholes {
+      for edit run in boreholes[at].runs {
+        if not may_use(logged.faults, hole, run, formation, point) {
+          run.rqd = (run.rqd + 50) % 101
+        }
+      }
+    }
+
+    expect Section(Site { ..logged, boreholes }).ground_at(point) == :known(formation, found)
+  }
+}
+
+test "at a borehole, the section agrees with the log" (holes: [Hole; 3], lines: List<Line>) {
+  logged = site_file.parse(logs_of(holes, lines))
+  section = Section(logged)
+  for hole in logged.boreholes {
+    for depth in 0..hole.depth() by 500 {
+      point = hole.point_at(depth)
+      if logged.faults.any(f => right_of(f, point.chainage, point.elevation) == 0) { continue }
+      formation = logged_at(hole, depth) else {
+        expect section.ground_at(point) == :unknown
+        continue
+      }
+
+      :known(drawn, found) = section.ground_at(point) else panic("the log has a formation here")
+      expect drawn == formation
+      for run in hole.runs {
+        if run.span.middle() == depth and may_use(logged.faults, hole, run, formation, point) {
+          expect found?.rqd == run.rqd
+        }
+      }
+    }
+  }
+}
