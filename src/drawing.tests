@@ -1,0 +1,59 @@
+import ./site { Point }
+import ./site_file
+
+// A drawing at the default size, as it would be saved.
+type Picture { sheet: Sheet, file: List<u8> }
+
+fn Picture.new(logs: Str) -> Picture {
+  logged = site_file.parse(logs)
+  layout = Sheet(logged, 1600, 1000)
+  Picture { sheet: layout, file: draw(Section(logged), layout).to_ppm() }
+}
+
+fn Picture.pixel(self, x: Int, y: Int) -> Text {
+  start = "P6\n1600 1000\n255\n".size + (y * 1600 + x) * 3
+  @file[start..start + 3].map(byte => Int(byte).hex(2)).join("")
+}
+
+// The colors of a row of pixels that starts at a chainage and an elevation, in metres.
+fn Picture.row(self, chainage: Int, elevation: Int, count: Size) -> Set<Text> {
+  at = @sheet.position_of(Point { chainage: chainage * 1000, elevation: elevation * 1000 })
+  x = at.x.to_int_clamped(0, 1599)
+  Set.of(List.filled_by(count, i => @pixel(x + i, at.y.to_int_clamped(0, 999))))
+}
+
+fn Picture.color(self, chainage: Int, elevation: Int) -> Text {
+  @row(chainage, elevation, 1).keys()[0]
+}
+
+fn Picture.is_hatched(self, chainage: Int, elevation: Int) -> Bool {
+  colors = @row(chainage, elevation, 24)
+  colors.has("f2f2f2") and colors.has("9a9a9a")
+}
+
+const graded = """
+  borehole A 0 100
+  formation 0 10 Till
+  formation 10 50 Shale
+  run 10 50 0
+  borehole B 100 90
+  formation 0 10 Till
+  formation 10 30 Shale
+  run 10 30 100
+
+  """
+
+test "ground is colored by its class, and hatched where it has no source" {
+  picture = Picture(graded)
+  expect [10, 35, 65, 80, 95].map(chainage => picture.color(chainage, 65))
+    == ["d7302a", "fb9d59", "fee999", "abdda4", "4b97c9"]
+  expect picture.is_hatched(10, 95)                     // The till wasn't cored.
+  expect picture.is_hatched(80, 53)                     // This is below the logs.
+  expect picture.row(70, 98, 24) == Set.of(["ffffff"])  // This is above the ground.
+}
+
+test "depth runs down the picture, and chainage to the right" {
+  layout = Sheet(site_file.parse(graded), 1600, 1000)
+  expect layout.point_at(shading.vec2(150, 150)) == Point { chainage: 0, elevation: 100_000 }
+  expect layout.point_at(shading.vec2(1450, 780)) == Point { chainage: 100_000, elevation: 50_000 }
+}
