@@ -1,6 +1,7 @@
 // Draws the whole sheet.
 import shading { Vec2 }
 import ./canvas { Canvas }
+import ./margins
 import ./palette
 import ./section { Ground, Section }
 import ./sheet { Sheet }
@@ -11,6 +12,7 @@ pub fn draw(section: Section, sheet: Sheet) -> Canvas {
     palette.fill_for(ground_under(section, sheet, at)).color_at(at, sheet.unit)
   })
 
+  margins.draw(edit canvas, sheet, section.cores.site.title else "RQD section")
   canvas
 }
 

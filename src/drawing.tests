@@ -57,3 +57,9 @@ test "depth runs down the picture, and chainage to the right" {
   expect layout.point_at(shading.vec2(150, 150)) == Point { chainage: 0, elevation: 100_000 }
   expect layout.point_at(shading.vec2(1450, 780)) == Point { chainage: 100_000, elevation: 50_000 }
 }
+
+test "the legend has each class's color, from worst to best" {
+  picture = Picture(graded)
+  expect [0, 1, 2, 3, 4].map(column => picture.pixel(130 + 230 * column, 914))
+    == ["d7302a", "fb9d59", "fee999", "abdda4", "4b97c9"]
+}

@@ -18,6 +18,13 @@ const class_colors = [
 const hatch_ground = srgb(0xf2f2f2)
 const hatch_line = srgb(0x9a9a9a)
 
+// The width is in the sheet's units.
+pub table Line | title: Str       | width: F32 | color: Rgb {
+  surface      | "Ground surface" | 3          | srgb(0x5b3a1a)
+  contact      | "Contact"        | 2          | ink
+  fault        | "Fault"          | 4.5        | srgb(0x76107e)
+}
+
 pub type Fill = blank | hatched | solid(RockClass)
 
 pub fn fill_for(ground: Ground) -> Fill {
