@@ -1,3 +1,4 @@
+import shading
 import ./site { Point }
 import ./site_file
 
@@ -62,4 +63,27 @@ test "the legend has each class's color, from worst to best" {
   picture = Picture(graded)
   expect [0, 1, 2, 3, 4].map(column => picture.pixel(130 + 230 * column, 914))
     == ["d7302a", "fb9d59", "fee999", "abdda4", "4b97c9"]
+}
+
+test "the surface and a contact are drawn as lines" {
+  picture = Picture(graded)
+  expect picture.color(50, 95) == "5b3a1a"
+  expect picture.row(49, 85, 26).has("1c1c1c")
+  expect not picture.row(49, 75, 26).has("1c1c1c")
+}
+
+test "a fault is drawn through the ground, with each side in its own hole's class" {
+  picture = Picture(graded + "fault F 50 80 55 75")
+  expect picture.color(40, 90) == "76107e" and picture.color(75, 55) == "76107e"
+  expect picture.color(31, 99) == "ffffff"
+  expect picture.color(59, 70) == "d7302a" and picture.color(61, 70) == "4b97c9"
+}
+
+test "a level fault is drawn, and so is an upright one" {
+  picture = Picture(graded + "fault F 0 70 1 70\nfault G 20 0 20 1")
+  expect picture.color(80, 70) == "76107e" and picture.color(20, 60) == "76107e"
+}
+
+test "a fault that misses the section changes nothing" {
+  expect Picture(graded + "fault F 500 0 510 90").file == Picture(graded).file
 }

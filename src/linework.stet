@@ -1,0 +1,115 @@
+// Draws the lines over the colored ground: contacts, the surface and faults.
+import shading { Vec2, vec2 }
+import ./blocks
+import ./canvas { Canvas, center_of }
+import ./lettering { Style }
+import ./palette { Line }
+import ./section { Ground, Section }
+import ./sheet { Sheet }
+import ./site { Fault, Formation, Point, Site }
+
+pub fn ground_under(section: Section, sheet: Sheet, at: Vec2) -> Ground {
+  if sheet.point_at(at) is some(point) { section.ground_at(point) } else { :outside }
+}
+
+pub fn formation_under(section: Section, sheet: Sheet, at: Vec2) -> Formation? {
+  if ground_under(section, sheet, at) is :known(formation, _) { formation } else { none }
+}
+
+// Puts a dot between each two neighboring pixels of different formations, and the dots join up. So
+// a contact is always drawn just where the colors were worked out to have one.
+pub fn draw_contacts(edit canvas: Canvas, section: Section, sheet: Sheet) {
+  var above = List<Formation?>()
+  for y in 0..sheet.height {
+    row = List.filled_by(sheet.width, x => formation_under(section, sheet, center_of(x, y)))
+    for x, cell in row {
+      formation = cell else continue
+      for (neighbor, other) in [
+        (center_of(x - 1, y), row.get(x - 1)),
+        (center_of(x, y - 1), above.get(x)),
+      ] {
+        if other is some(some(beside)) and beside != formation {
+          dot = edge_of(section, sheet, formation, center_of(x, y), neighbor)
+          canvas.stroke(dot, dot, Line.contact.width * sheet.unit, Line.contact.color)
+        }
+      }
+    }
+
+    above = row
+  }
+}
+
+// Finds where a formation ends, to a sixteenth of the way from `inside` to `outside`.
+fn edge_of(
+  section: Section,
+  sheet: Sheet,
+  formation: Formation,
+  inside: Vec2,
+  outside: Vec2,
+) -> Vec2 {
+  var near = inside, far = outside
+  for _ in 0..3 {
+    middle = near.mix(far, 0.5)
+    if formation_under(section, sheet, middle) == formation { near = middle } else { far = middle }
+  }
+
+  near.mix(far, 0.5)
+}
+
+pub fn draw_surface(edit canvas: Canvas, site: Site, sheet: Sheet) {
+  collars = site.boreholes.map(hole => sheet.position_of(hole.point_at(0)))
+  for i in 1..collars.size {
+    canvas.stroke(collars[i - 1], collars[i], Line.surface.width * sheet.unit, Line.surface.color)
+  }
+}
+
+pub fn draw_faults(edit canvas: Canvas, site: Site, sheet: Sheet) {
+  width = Line.fault.width * sheet.unit
+  for fault in site.faults {
+    pieces = visible_pieces(site, sheet, fault)
+    for (from, to) in pieces { canvas.stroke(from, to, width, Line.fault.color) }
+
+    // The name goes by the lower end, where it's clear of the boreholes' names.
+    end = pieces.flat_map(((from, to)) => [from, to]).max_by(at => at.y) else continue
+    style = Style {
+      height: 14 * sheet.unit,
+      color: Line.fault.color,
+      align: :center,
+      halo: palette.paper,
+    }
+
+    lettering.write(edit canvas, fault.name, end + vec2(0, 19 * sheet.unit), style)
+  }
+}
+
+// The part of a fault that is in the ground, as a piece for each panel that it passes through. It's
+// found from the same offsets that decide a point's side, so the line is where the colors break.
+fn visible_pieces(site: Site, sheet: Sheet, fault: Fault) -> List<(Vec2, Vec2)> {
+  var pieces = List<(Vec2, Vec2)>()
+  for i in 1..site.boreholes.size {
+    left = site.boreholes[i - 1].point_at(0)
+    right = site.boreholes[i].point_at(0)
+    corners = [
+      left,
+      right,
+      Point { ..right, elevation: sheet.lowest },
+      Point { ..left, elevation: sheet.lowest },
+    ]
+    var crossings = List<Vec2>()
+    for at, corner in corners {
+      next = corners[(at + 1) % 4]
+      here = F64(blocks.offset(fault, corner))
+      there = F64(blocks.offset(fault, next))
+      if here == 0 { crossings.push(sheet.position_of(corner)) }
+      if here * there < 0 {
+        crossings.push(
+          sheet.position_of(corner).mix(sheet.position_of(next), F32(here / (here - there)))
+        )
+      }
+    }
+
+    if crossings is [from, to, ..] { pieces.push((from, to)) }
+  }
+
+  pieces
+}
