@@ -61,6 +61,10 @@ pub fn Rectangle.grown(self, by: F32) -> Rectangle {
   Rectangle { left: @left - by, top: @top - by, right: @right + by, bottom: @bottom + by }
 }
 
+pub fn Rectangle.overlaps(self, other: Rectangle) -> Bool {
+  @left < other.right and other.left < @right and @top < other.bottom and other.top < @bottom
+}
+
 fn distance_to_segment(at: Vec2, from: Vec2, to: Vec2) -> F32 {
   along = to - from
   part = if from == to { 0 } else { saturate((at - from).dot(along) / along.length_squared()) }

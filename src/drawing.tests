@@ -87,3 +87,10 @@ test "a level fault is drawn, and so is an upright one" {
 test "a fault that misses the section changes nothing" {
   expect Picture(graded + "fault F 500 0 510 90").file == Picture(graded).file
 }
+
+test "a borehole's column shows a run that isn't interpolated, and one thinner than a pixel" {
+  picture = Picture(graded + "run 0 4.97 80\nrun 4.97 4.98 5\nrun 4.98 9 80\nrun 30 35 30")
+  expect picture.color(100, 57) == "fb9d59"
+  expect picture.color(100, 85) == "d7302a"
+  expect picture.color(0, 95) == "ffffff"
+}

@@ -1,9 +1,9 @@
-// Draws the lines over the colored ground: contacts, the surface and faults.
-import shading { Vec2, vec2 }
+// Draws the lines over the colored ground: contacts, the surface, faults and boreholes.
+import shading { Vec2 }
 import ./blocks
-import ./canvas { Canvas, center_of }
-import ./lettering { Style }
+import ./canvas { Canvas, Rectangle, center_of }
 import ./palette { Line }
+import ./rock_class { classify }
 import ./section { Ground, Section }
 import ./sheet { Sheet }
 import ./site { Fault, Formation, Point, Site }
@@ -66,25 +66,42 @@ pub fn draw_surface(edit canvas: Canvas, site: Site, sheet: Sheet) {
 pub fn draw_faults(edit canvas: Canvas, site: Site, sheet: Sheet) {
   width = Line.fault.width * sheet.unit
   for fault in site.faults {
-    pieces = visible_pieces(site, sheet, fault)
-    for (from, to) in pieces { canvas.stroke(from, to, width, Line.fault.color) }
+    for (from, to) in visible_pieces(site, sheet, fault) {
+      canvas.stroke(from, to, width, Line.fault.color)
+    }
+  }
+}
 
-    // The name goes by the lower end, where it's clear of the boreholes' names.
-    end = pieces.flat_map(((from, to)) => [from, to]).max_by(at => at.y) else continue
-    style = Style {
-      height: 14 * sheet.unit,
-      color: Line.fault.color,
-      align: :center,
-      halo: palette.paper,
+pub const column_width: F32 = 12
+
+// Each borehole is a column that shows every run in its own class, as it was logged. That includes
+// the runs that nothing is interpolated from. It's blank where there was no run.
+pub fn draw_boreholes(edit canvas: Canvas, site: Site, sheet: Sheet) {
+  for hole in site.boreholes {
+    x = sheet.x_of(hole.chainage)
+    column = Rectangle {
+      left: x - column_width / 2 * sheet.unit,
+      top: sheet.y_of(hole.collar),
+      right: x + column_width / 2 * sheet.unit,
+      bottom: sheet.y_of(hole.collar - hole.depth()),
     }
 
-    lettering.write(edit canvas, fault.name, end + vec2(0, 19 * sheet.unit), style)
+    canvas.fill(column, palette.paper)
+    canvas.outline(column, sheet.unit, palette.ink)
+
+    // Every run gets at least a pixel, and the worst go on top, so a thin weak seam is never
+    // hidden.
+    for run in hole.runs.sorted_by(run => -run.rqd) {
+      top = sheet.y_of(hole.collar - run.span.top).round()
+      bottom = max(sheet.y_of(hole.collar - run.span.bottom), top + 1)
+      canvas.fill(Rectangle { ..column, top, bottom }, palette.color_of(classify(run.rqd)))
+    }
   }
 }
 
 // The part of a fault that is in the ground, as a piece for each panel that it passes through. It's
 // found from the same offsets that decide a point's side, so the line is where the colors break.
-fn visible_pieces(site: Site, sheet: Sheet, fault: Fault) -> List<(Vec2, Vec2)> {
+pub fn visible_pieces(site: Site, sheet: Sheet, fault: Fault) -> List<(Vec2, Vec2)> {
   var pieces = List<(Vec2, Vec2)>()
   for i in 1..site.boreholes.size {
     left = site.boreholes[i - 1].point_at(0)

@@ -18,6 +18,8 @@ const class_colors = [
 const hatch_ground = srgb(0xf2f2f2)
 const hatch_line = srgb(0x9a9a9a)
 
+pub fn color_of(class: RockClass) -> Rgb { class_colors[Int(class)] }
+
 // The width is in the sheet's units.
 pub table Line | title: Str       | width: F32 | color: Rgb {
   surface      | "Ground surface" | 3          | srgb(0x5b3a1a)
@@ -45,7 +47,7 @@ pub fn fill_for(ground: Ground) -> Fill {
 pub fn Fill.color_at(self, at: Vec2, unit: F32) -> Rgb {
   match self {
     :blank => paper
-    :solid(class) => class_colors[Int(class)]
+    :solid(class) => color_of(class)
     :hatched => {
       spacing = 12 * unit
       from_line = abs(fract((at.x + at.y) / spacing) - 0.5) * spacing

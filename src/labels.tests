@@ -1,0 +1,39 @@
+import ./site_file
+
+const two_beds = """
+  borehole A 0 100
+  formation 0 20 Tuff
+  formation 20 60 Basalt
+  borehole B 100 100
+  formation 0 30 Tuff
+  formation 30 60 Basalt
+
+  """
+
+// Checks that no two names overlap, and that each formation's name is over that formation.
+fn names_on(logs: Str) -> List<Text> {
+  logged = site_file.parse(logs)
+  layout = Sheet(logged, 1600, 1000)
+  model = Section(logged)
+  placed = lay_out(model, layout)
+  for i, label in placed {
+    expect label.is_clear_of(placed[..i])
+    if logged.formation_names.find(label.text) is some(formation) {
+      expect linework.formation_under(model, layout, label.at) == Formation(formation)
+    }
+  }
+
+  placed.map(label => label.text).sorted()
+}
+
+test "each formation is named on each side of a fault" {
+  expect names_on(two_beds) == ["A", "B", "Basalt", "Tuff"]
+  expect names_on(two_beds + "fault F 50 100 55 0")
+    == ["A", "B", "Basalt", "Basalt", "F", "Tuff", "Tuff"]
+}
+
+test "close boreholes and a thin bed still get their names" {
+  close = "borehole C 100.5 100\nformation 0 1 Peat\nformation 1 60 Tuff\n"
+  expect names_on(two_beds.replace("0 20 Tuff", "0 1 Peat\nformation 1 20 Tuff") + close)
+    == ["A", "B", "Basalt", "C", "Peat", "Tuff"]
+}
