@@ -50,8 +50,16 @@ fn Column.beds_to_match(self) -> List<Bed> {
 fn Column.has_contact_above(self, beds: Beds) -> Bool { beds.first > 0 }
 fn Column.has_contact_below(self, beds: Beds) -> Bool { beds.last < @beds.size - 1 }
 
-fn Column.lenses(self, beds: Beds, host: Formation) -> List<Span> {
-  @beds[beds.first..beds.last].filter(bed => bed.formation != host).map(bed => bed.span)
+fn Column.span_of(self, beds: Beds) -> Span {
+  Span { top: @beds[beds.first].span.top, bottom: @beds[beds.last].span.bottom }
+}
+
+// Each lens is one or more beds in a row that aren't of the host formation.
+fn Column.lenses(self, beds: Beds, host: Formation) -> List<List<Span>> {
+  @beds[beds.first..beds.last]
+    .chunks_by(bed => bed.formation == host)
+    .filter(row => row[0].formation != host)
+    .map(row => row.map(bed => bed.span))
 }
 
 pub fn Correlation.new(take left: Column, take right: Column) -> Correlation {
@@ -61,7 +69,7 @@ pub fn Correlation.new(take left: Column, take right: Column) -> Correlation {
   var correlation = Correlation { left, right, ties: [] }
   correlation.add_ties(correlation.shared_contacts(matches))
   correlation.add_ties(correlation.contacts_past_an_end(matches))
-  correlation.add_ties(correlation.lens_tips(matches))
+  correlation.add_ties(correlation.lens_contacts(matches))
   correlation
 }
 
@@ -71,12 +79,11 @@ fn Correlation.add_ties(edit self, take more: List<Tie>) {
 }
 
 fn Correlation.top_of(self, pair: Match) -> Tie {
-  Tie { left: @left.beds[pair.left.first].span.top, right: @right.beds[pair.right.first].span.top }
+  Tie { left: @left.span_of(pair.left).top, right: @right.span_of(pair.right).top }
 }
 
 fn Correlation.bottom_of(self, pair: Match) -> Tie {
-  left = @left.beds[pair.left.last].span.bottom
-  Tie { left, right: @right.beds[pair.right.last].span.bottom }
+  Tie { left: @left.span_of(pair.left).bottom, right: @right.span_of(pair.right).bottom }
 }
 
 fn Correlation.shared_contacts(self, matches: [Match]) -> List<Tie> {
@@ -117,22 +124,38 @@ fn Correlation.contacts_past_an_end(self, matches: [Match]) -> List<Tie> {
   ties
 }
 
-// A lens thins along the bedding, to nothing at the other hole.
-fn Correlation.lens_tips(self, matches: [Match]) -> List<Tie> {
+fn Correlation.lens_contacts(self, matches: [Match]) -> List<Tie> {
   var ties = List<Tie>()
   for pair in matches {
     for lens in @left.lenses(pair.left, pair.formation) {
-      right = @from_left(lens.middle())
-      ties.extend([Tie { left: lens.top, right }, Tie { left: lens.bottom, right }])
+      ends = carry_lens(lens, @right.span_of(pair.right), depth => @from_left(depth))
+      ties.append(ends.map(((left, right)) => Tie { left, right }))
     }
 
     for lens in @right.lenses(pair.right, pair.formation) {
-      left = @from_right(lens.middle())
-      ties.extend([Tie { left, right: lens.top }, Tie { left, right: lens.bottom }])
+      ends = carry_lens(lens, @left.span_of(pair.left), depth => @from_right(depth))
+      ties.append(ends.map(((right, left)) => Tie { left, right }))
     }
   }
 
   ties
+}
+
+// Pairs each contact of a lens with its depth at the other hole. If that hole logged the host where
+// the lens would be, the lens thins to nothing there. Otherwise it passes above or below the log.
+fn carry_lens(lens: [Span], host: Span, follow: fn(Int) -> Int) -> List<(Int, Int)> {
+  tip = follow((lens[0].top + lens[lens.size - 1].bottom) / 2)
+  lens.flat_map(bed => [bed.top, bed.bottom]).map(depth => {
+    there = if tip < host.top {
+      min(follow(depth), host.top)
+    } else if tip >= host.bottom {
+      max(follow(depth), host.bottom)
+    } else {
+      tip
+    }
+
+    (depth, there)
+  })
 }
 
 // These follow the bedding from a depth in one hole to the other hole.

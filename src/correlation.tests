@@ -89,3 +89,18 @@ test "ties never cross, and each hole keeps its own log" (
   expect beds.log_at(0, left.size) == spelled(left)
   expect between(spelled(right), spelled(left)).log_at(100, left.size) == spelled(left)
 }
+
+test "a bed that repeats below a short hole passes under it, and isn't a lens" {
+  expect between("aaabbccaaa", "aa").log_at(25, 10) == "aaabbccaaa"
+  expect between("aa", "aaabbccaaa").log_at(75, 10) == "aaabbccaaa"
+  expect between("acdac", "c").log_at(50, 3) == "cda"
+}
+
+test "between two complete logs, no ground is unknown" (left: List<Letter>, right: List<Letter>) {
+  logs = [left, right].map(letters => spelled(letters).replace(".", "d"))
+  beds = between(logs[0], logs[1])
+  for metres in [10, 50, 90] {
+    rows = (left.size * (100 - metres) + right.size * metres) / 100
+    expect not beds.log_at(metres, rows).contains(".")
+  }
+}
