@@ -16,8 +16,8 @@ pub fn draw(section: Section, sheet: Sheet) -> Canvas {
 
   linework.draw_contacts(edit canvas, section, sheet)
   linework.draw_surface(edit canvas, site, sheet)
-  linework.draw_faults(edit canvas, site, sheet)
   linework.draw_boreholes(edit canvas, site, sheet)
+  linework.draw_faults(edit canvas, site, sheet)
   labels.draw(edit canvas, section, sheet)
   margins.draw(edit canvas, sheet, site.title else "RQD section")
   canvas

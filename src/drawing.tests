@@ -94,3 +94,7 @@ test "a borehole's column shows a run that isn't interpolated, and one thinner t
   expect picture.color(100, 85) == "d7302a"
   expect picture.color(0, 95) == "ffffff"
 }
+
+test "a borehole doesn't hide a fault that runs down it" {
+  expect Picture(graded + "fault F 0 0 0 1").color(0, 70) == "76107e"
+}

@@ -31,10 +31,8 @@ fn lay_out(section: Section, sheet: Sheet) -> List<Label> {
     placed.push(nudged(Label { text: hole.name, at, height: 13 * unit, color: ink }, placed))
   }
 
-  // A fault's name goes by its lower end, where it's clear of the boreholes' names.
   for fault in site.faults {
-    ends = linework.visible_pieces(site, sheet, fault).flat_map(((from, to)) => [from, to])
-    at = (ends.max_by(end => end.y) else continue) + vec2(0, 19 * unit)
+    at = fault_name_position(linework.visible_pieces(site, sheet, fault), sheet) else continue
     label = Label { text: fault.name, at, height: 13 * unit, color: Line.fault.color }
     placed.push(nudged(label, placed))
   }
@@ -52,6 +50,18 @@ fn lay_out(section: Section, sheet: Sheet) -> List<Label> {
   }
 
   placed
+}
+
+// A fault's name goes under the plot. If the fault leaves by a side, which is always a borehole,
+// the name goes along its lowest piece instead.
+fn fault_name_position(pieces: [(Vec2, Vec2)], sheet: Sheet) -> Vec2? {
+  (from, to) = try pieces.max_by(((a, b)) => max(a.y, b.y))
+  end = if from.y > to.y { from } else { to }
+  if end.y > sheet.plot.bottom - 1 {
+    end + vec2(0, 19 * sheet.unit)
+  } else {
+    from.mix(to, 0.5) - vec2(0, 16 * sheet.unit)
+  }
 }
 
 fn Label.box(self) -> Rectangle {
@@ -122,13 +132,11 @@ fn spot_at(
   box = label.box().grown(2 * sheet.unit)
   to_hole = site.boreholes.map(hole => (sheet.x_of(hole.chainage) - at.x).abs()).min()
     else panic("a site has boreholes")
-  fits = to_hole > box.right - at.x + linework.column_width / 2 * sheet.unit
-    and [
-      vec2(box.left, at.y),
-      vec2(box.right, at.y),
-      vec2(at.x, box.top),
-      vec2(at.x, box.bottom),
-    ].all(edge => domain_under(section, sheet, edge) == (formation, block))
+  edges = [vec2(box.left, at.y), vec2(box.right, at.y), vec2(at.x, box.top), vec2(at.x, box.bottom)]
+  fits = to_hole > box.right - at.x + linework.column_width(site, sheet) / 2
+    and edges.all(
+      edge => domain_under(section, sheet, edge) is some((f, b)) and f == formation and b == block
+    )
   Spot { label, formation, block, fits, room: min(thickness, 30 * sheet.unit) * to_hole }
 }
 

@@ -72,17 +72,22 @@ pub fn draw_faults(edit canvas: Canvas, site: Site, sheet: Sheet) {
   }
 }
 
-pub const column_width: F32 = 12
+// Columns get narrower when there are many, so that they leave most of the ground showing.
+pub fn column_width(site: Site, sheet: Sheet) -> F32 {
+  spacing = (sheet.plot.right - sheet.plot.left) / F32(site.boreholes.size - 1)
+  max(min(14 * sheet.unit, spacing / 4), 2)
+}
 
 // Each borehole is a column that shows every run in its own class, as it was logged. That includes
 // the runs that nothing is interpolated from. It's blank where there was no run.
 pub fn draw_boreholes(edit canvas: Canvas, site: Site, sheet: Sheet) {
+  half_width = column_width(site, sheet) / 2
   for hole in site.boreholes {
     x = sheet.x_of(hole.chainage)
     column = Rectangle {
-      left: x - column_width / 2 * sheet.unit,
+      left: x - half_width,
       top: sheet.y_of(hole.collar),
-      right: x + column_width / 2 * sheet.unit,
+      right: x + half_width,
       bottom: sheet.y_of(hole.collar - hole.depth()),
     }
 
