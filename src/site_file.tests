@@ -89,3 +89,10 @@ test "refuses lines that don't fit together" {
   expect problem_in(each("", "borehole A 0 0\nformation 0 1 Tuff"))
     == InvalidSite { line: none, message: "a section needs at least two boreholes" }
 }
+
+test "a damaged file is read or refused, and never panics" (position: u16, new_byte: u8?) {
+  var bytes = copy (two_holes + "fault F 10 100 20.5 -3\ntitle T # note").bytes
+  index = Int(position) % bytes.size
+  if new_byte is some(byte) { bytes[index] = byte } else { bytes.truncate(index) }
+  _ = problem_in(bytes.utf8_lossy())
+}

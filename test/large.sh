@@ -1,0 +1,15 @@
+#!/bin/sh
+# Draws a long tunnel at poster size: 60 boreholes, 24,000 runs and 25 faults.
+set -eu
+
+awk 'BEGIN {
+  for (f = 0; f < 25; f++) print "fault F" f, 100 + f * 470, 900, 160 + f * 470 - (f % 3) * 110, 300
+  for (h = 0; h < 60; h++) {
+    print "borehole BH" h, h * 200, int(900 + 120 * sin(h / 7))
+    for (b = 0; b < 20; b++) print "formation", b * 30, b * 30 + 30, "Unit", (b + int(h / 9)) % 7
+    for (r = 0; r < 400; r++) print "run", r * 1.5, r * 1.5 + 1.5, int(50 + 50 * sin(r / 23 + h / 3))
+  }
+}' > site
+"$PROGRAM" site out.ppm --width 4000 --height 2000 2> warnings
+[ "$(wc -c < out.ppm)" -eq $((17 + 4000 * 2000 * 3)) ]
+[ "$(grep -cv 'it crosses a fault' warnings)" -eq 0 ]
