@@ -49,7 +49,6 @@ pub proof fn no_core_is_across_a_fault(
   spec inside = offset(fault, hole.point_at(depth))
   prove offset(fault, hole.point_at(run.span.top)) == inside + across * (depth - run.span.top)
   prove offset(fault, hole.point_at(run.span.bottom)) == inside - across * (run.span.bottom - depth)
-  prove is_on_same_side(fault, hole.point_at(run.span.top), hole.point_at(run.span.bottom), point)
   prove if offset(fault, point) > 0 { inside > 0 } else { inside < 0 }
 }
 
@@ -99,36 +98,6 @@ fn block_of(faults: [Fault], hole: Borehole, run: Run) -> Block? {
   blocks.block_of_piece(faults, hole.point_at(run.span.top), hole.point_at(run.span.bottom))
 }
 
-proof fn same_side(fault: Fault, top: Point, bottom: Point, point: Point) {
-  claim is_on_same_side(fault, top, bottom, point)
-    == (blocks.side_of(fault, point, point) is not :neither
-      and blocks.side_of(fault, top, bottom) == blocks.side_of(fault, point, point))
-}
-
-proof fn same_block(faults: [Fault], top: Point, bottom: Point, point: Point) {
-  claim (every fault in faults { is_on_same_side(fault, top, bottom, point) })
-    == (blocks.block_at(faults, point) is some(block)
-      and blocks.block_of_piece(faults, top, bottom) == block)
-
-  prove every fault in faults {
-    is_on_same_side(fault, top, bottom, point)
-      == (blocks.side_of(fault, point, point) is not :neither
-        and blocks.side_of(fault, top, bottom) == blocks.side_of(fault, point, point))
-  } by {
-    same_side(fault, top, bottom, point)
-  }
-}
-
-proof fn same_domain(site: Site, hole: Borehole, run: Run, formation: Formation, point: Point) {
-  require site.boreholes.has(hole)
-  claim is_valid_source(site.faults, hole, run, formation, point)
-    == (blocks.block_at(site.faults, point) is some(block)
-      and domain_of(site.faults, hole, run) == Domain { formation, block })
-
-  same_block(site.faults, hole.point_at(run.span.top), hole.point_at(run.span.bottom), point)
-  prove is_in_formation(hole, run, formation) == (formation_of(hole, run) == formation)
-}
-
 // The runs of one hole that are valid sources for a point in this formation, in order of depth.
 pub fn Cores.valid_runs(self, hole: Size, formation: Formation, point: Point) -> [Run] {
   require hole < @site.boreholes.size
@@ -145,8 +114,6 @@ pub fn Cores.valid_runs(self, hole: Size, formation: Formation, point: Point) ->
     is_valid_source(@site.faults, borehole, run, formation, point)
       == (blocks.block_at(@site.faults, point) is some(found)
         and domain_of(@site.faults, borehole, run) == Domain { formation, block: found })
-  } by {
-    same_domain(@site, borehole, run, formation, point)
   }
 
   block = blocks.block_at(@site.faults, point) else return []
