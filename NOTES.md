@@ -17,5 +17,31 @@
 3. A point's RQD never comes from a run across a fault.
 4. An interpolated RQD is never below the smallest or above the largest value it was drawn from.
 5. Ground with no valid source is hatched, and never given a class.
-6. At a borehole, the section agrees with that borehole's log.
+6. At a borehole, the section has the logged formation, and at the middle of a valid run its RQD.
 7. A log that contradicts itself is refused, and no picture is saved.
+
+## Other rules
+- The ground surface runs straight from collar to collar. Nothing is drawn past the outer holes.
+- A point draws only on the borehole on each side of it. A fault block that neither enters is unknown.
+- Ground below the line from the end of one hole to the end of the next is unknown, and so is ground
+  whose bedding reaches neither hole's log within its block.
+- Beds are matched by name, in order, as many as can be and then as flat as can be. If a sequence
+  repeats, give its beds different names to say which is which.
+- A bed that only one hole met pinches out at the other. Below a shorter hole it carries on,
+  parallel to the nearest contact.
+- Where only one of the two holes enters a block, its beds run level.
+- Where two holes disagree and no contact can be tied, each one's formation reaches halfway.
+- A gap in a formation log is unknown ground, and a run in it is left out with a warning.
+- An interpolated RQD is rounded down, so rounding never improves its class.
+- A run that only touches a fault with one end is valid on its own side.
+- Formation names that differ only in case or spacing are one formation. Two intervals of one
+  formation that touch are one interval.
+- Lines may come in any order, except that formations and runs belong to the borehole above them. A
+  word that begins with # starts a comment. A borehole's or a fault's name is one word.
+- These are refused: formations or runs that overlap, two boreholes with one name or one chainage,
+  two faults with one name, a borehole with no formations, a chainage beyond 1,000 km, and an
+  elevation or a depth beyond 100 km.
+- The section is stretched to fill the picture, and the legend gives the exaggeration.
+- In a borehole's column every run gets at least one pixel, and the poorer run wins a shared pixel.
+- Lettering is in Latin capitals without accents. A character that it lacks is drawn as a box.
+- The picture is replaced whole or not at all, and never overwrites the site file.
