@@ -19,29 +19,67 @@ pub data Span { top: Depth, bottom: Depth } where top < bottom
 pub data Interval { span: Span, formation: Formation }
 pub data Run { span: Span, rqd: Rqd }
 
-// A vertical hole. Its intervals are in order of depth and don't overlap, and so are its runs.
+// Each of these is in order of depth, and has no overlaps. The searches down a hole rely on that.
+pub type Intervals = List<Interval>
+  where every i in 1..it.size { it[i - 1].span.bottom <= it[i].span.top }
+
+pub type Runs = List<Run> where every i in 1..it.size { it[i - 1].span.bottom <= it[i].span.top }
+
+// A vertical hole.
 pub data Borehole {
   name: Text,
   chainage: Chainage,
   collar: Elevation,
-  intervals: List<Interval> = [],
-  runs: List<Run> = [],
+  intervals: Intervals = [],
+  runs: Runs = [],
 }
 
 // The endless straight line through two points.
 pub data Fault { name: Text, from: Point, to: Point } where from != to
 
-// The boreholes are in order of chainage, and no two share one.
+// These are in order of chainage, and no two share one.
+pub type Boreholes = List<Borehole>
+  where it.size >= 2 and every i in 1..it.size { it[i - 1].chainage < it[i].chainage }
+
 pub data Site {
   title: Text?,
   formation_names: List<Text>,
-  boreholes: List<Borehole>,
+  boreholes: Boreholes,
   faults: List<Fault>,
-} where boreholes.size >= 2 and boreholes.all(hole => has_one_formation_per_depth(hole))
-
-fn has_one_formation_per_depth(hole: Borehole) -> Bool {
-  hole.intervals.all(a => hole.intervals.all(b => a == b or not a.span.overlaps(b.span)))
 }
+
+// A depth at a contact is in the formation below it.
+pub spec fn is_logged(intervals: [Interval], depth: Int, formation: Formation) -> Bool {
+  any interval in intervals {
+    interval.formation == formation and interval.span.top <= depth < interval.span.bottom
+  }
+}
+
+// The types compare only neighbors, which is quick to check. These say it of any two items.
+pub spec fn intervals_descend(intervals: [Interval]) -> Bool {
+  every j in 0..intervals.size {
+    every i in 0..j { intervals[i].span.bottom <= intervals[j].span.top }
+  }
+}
+
+pub spec fn runs_descend(runs: [Run]) -> Bool {
+  every j in 0..runs.size {
+    every i in 0..j { runs[i].span.bottom <= runs[j].span.top }
+  }
+}
+
+pub spec fn chainages_rise(holes: [Borehole]) -> Bool {
+  every j in 0..holes.size {
+    every i in 0..j { holes[i].chainage < holes[j].chainage }
+  }
+}
+
+pub proof fn logs_are_in_order(hole: Borehole) {
+  claim intervals_descend(hole.intervals)
+  claim runs_descend(hole.runs)
+}
+
+pub proof fn boreholes_are_in_order(site: Site) { claim chainages_rise(site.boreholes) }
 
 pub fn metres_text(millimetres: Int) -> Text {
   Metres.units(millimetres).text().without_trailing_zeros()

@@ -1,8 +1,11 @@
 // Reads the text file that describes a site. README.md gives the format.
+must only panic explicitly
+
 import unicode
 import ./rock_class { Rqd }
 import ./site {
-  Borehole, Chainage, Depth, Elevation, Fault, Formation, Interval, Metres, Point, Run, Site, Span,
+  Borehole, Chainage, Depth, Elevation, Fault, Formation, Interval, Intervals, is_logged, Metres,
+  Point, Run, Site, Span,
 }
 
 // The line is none if the problem is with the file as a whole.
@@ -18,6 +21,7 @@ type Draft {
   boreholes: List<Borehole> = [],
   faults: List<Fault> = [],
 }
+  claim @boreholes.all_distinct(hole => hole.chainage)
 
 pub fn parse(text: Str) -> Site {
   var draft = Draft {}
@@ -112,6 +116,8 @@ fn Draft.formation_named(edit self, name: Str) -> Formation {
 fn Draft.finish(self) -> Site {
   var boreholes = @boreholes.sorted_by(hole => hole.chainage)
   for edit hole in boreholes {
+    invariant every i in 1..boreholes.size { boreholes[i - 1].chainage < boreholes[i].chainage }
+
     if hole.intervals.is_empty() {
       fail InvalidSite { line: none, message: "borehole {hole.name} has no formations" }
     }
@@ -127,9 +133,19 @@ fn Draft.finish(self) -> Site {
 }
 
 // Where two intervals of one formation touch there's no contact, and a run may cross.
-fn joined(intervals: [Interval]) -> List<Interval> {
+fn joined(intervals: Intervals) -> Intervals {
+  claim every depth: Depth, formation: Formation {
+    is_logged(result, depth, formation) == is_logged(intervals, depth, formation)
+  }
+
   var whole = List<Interval>()
-  for next in intervals {
+  for at, next in intervals {
+    invariant every i in 1..whole.size { whole[i - 1].span.bottom <= whole[i].span.top }
+    invariant whole.last()?.span.bottom == intervals[..at].last()?.span.bottom
+    invariant every depth: Depth, formation: Formation {
+      is_logged(whole, depth, formation) == is_logged(intervals[..at], depth, formation)
+    }
+
     if edit whole.last() is some(last)
         and last.formation == next.formation
         and last.span.bottom == next.span.top {

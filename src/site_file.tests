@@ -96,3 +96,49 @@ test "a damaged file is read or refused, and never panics" (position: u16, new_b
   if new_byte is some(byte) { bytes[index] = byte } else { bytes.truncate(index) }
   _ = problem_in(bytes.utf8_lossy())
 }
+
+// Few depths, so that spans often touch or overlap.
+type Top = Int where 0 <= it <= 20
+type Length = Int where 1 <= it <= 3
+type Rock = shale | tuff
+data Entry { top: Top, length: Length, rock: Rock, rqd: Rqd }
+
+fn Entry.covers(self, metre: Int) -> Bool { @top <= metre < @top + @length }
+
+fn Entry.line(self, is_run: Bool) -> Text {
+  depths = "{@top} {@top + @length}"
+  if is_run { "run {depths} {@rqd}\n" } else { "formation {depths} {@rock}\n" }
+}
+
+test "in any order, a line is refused just if it overlaps an earlier one, and the rest are kept" (
+  entries: List<Entry>,
+  is_run: Bool,
+) {
+  var text = two_holes + "borehole C 20 0\nformation 30 31 granite\n", kept = List<Entry>()
+  for entry in entries {
+    overlaps = any metre in 0..23 {
+      entry.covers(metre) and kept.any(other => other.covers(metre))
+    }
+
+    expect (problem_in(text + entry.line(is_run)) is not none) == overlaps
+    if not overlaps {
+      text += entry.line(is_run)
+      kept.push(entry)
+    }
+  }
+
+  parsed = parse(text)
+  expect parsed.boreholes.map(hole => hole.name) == ["A", "C", "B"]
+  hole = parsed.boreholes[1]
+  for metre in 0..23 {
+    entry = kept.first_where(other => other.covers(metre))
+    depth = metre * 1000 + 500
+    if is_run {
+      expect hole.runs.first_where(run => run.span.top < depth < run.span.bottom)?.rqd == entry?.rqd
+    } else {
+      bed = hole.intervals.first_where(other => other.span.top < depth < other.span.bottom)
+      expect bed.map(found => "{parsed.formation_name(found.formation)}".lower_ascii())
+        == entry.map(found => "{found.rock}")
+    }
+  }
+}
