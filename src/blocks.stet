@@ -8,12 +8,73 @@ pub type Side = left | right | neither
 // A side for each of the site's faults.
 pub type Block = List<Side>
 
+// A place where a fault meets a straight path. It's `along / whole` of the way from the fault's
+// first point to its second, or beyond either, and `part / whole` of the way along the path.
+pub spec data Meeting { along: Int, part: Int, whole: Int }
+
+pub spec fn meets(fault: Fault, start: Point, end: Point, meeting: Meeting) -> Bool {
+  Meeting { along, part, whole } = meeting
+  whole > 0
+    and 0 <= part <= whole
+    and (whole - along) * fault.from.chainage + along * fault.to.chainage
+      == (whole - part) * start.chainage + part * end.chainage
+    and (whole - along) * fault.from.elevation + along * fault.to.elevation
+      == (whole - part) * start.elevation + part * end.elevation
+}
+
+// Whether the straight path from one point to another touches the fault. This is what "across a
+// fault" means, and it doesn't use `offset`, so that it can be a check on it.
+pub spec fn is_between(fault: Fault, start: Point, end: Point) -> Bool {
+  any meeting: Meeting { meets(fault, start, end, meeting) }
+}
+
 // This is positive to the fault's left and negative to its right, and grows with the distance.
 pub fn offset(fault: Fault, point: Point) -> Int {
   claim if point == fault.from or point == fault.to { result == 0 }
 
+  // For someone who faces along the fault toward higher chainage, what is above it is on the left.
+  claim if point.chainage == fault.from.chainage < fault.to.chainage {
+    (result > 0) == (point.elevation > fault.from.elevation)
+  }
+
   (fault.to.chainage - fault.from.chainage) * (point.elevation - fault.from.elevation)
     - (fault.to.elevation - fault.from.elevation) * (point.chainage - fault.from.chainage)
+}
+
+// Two points have offsets of one sign just if the fault isn't between them.
+pub proof fn offsets_tell_the_sides(fault: Fault, start: Point, end: Point) {
+  spec a = offset(fault, start)
+  spec b = offset(fault, end)
+  claim ((a > 0 and b > 0) or (a < 0 and b < 0)) == not is_between(fault, start, end)
+
+  spec x = start.chainage - fault.from.chainage
+  spec y = start.elevation - fault.from.elevation
+  spec dx = fault.to.chainage - fault.from.chainage
+  spec dy = fault.to.elevation - fault.from.elevation
+  spec along = y * (end.chainage - start.chainage) - x * (end.elevation - start.elevation)
+  if (a > 0 and b > 0) or (a < 0 and b < 0) {
+    prove every meeting: Meeting { not meets(fault, start, end, meeting) } by {
+      if meets(fault, start, end, meeting) { offset_is_zero_at(fault, start, end, meeting) }
+    }
+  } else if a == 0 {
+    prove (dx * dx + dy * dy) * x == (x * dx + y * dy) * dx
+    prove (dx * dx + dy * dy) * y == (x * dx + y * dy) * dy
+    prove meets(fault, start, end, Meeting {
+      along: x * dx + y * dy,
+      part: 0,
+      whole: dx * dx + dy * dy,
+    })
+  } else if a > 0 {
+    prove meets(fault, start, end, Meeting { along, part: a, whole: a - b })
+  } else {
+    prove meets(fault, start, end, Meeting { along: -along, part: -a, whole: b - a })
+  }
+}
+
+proof fn offset_is_zero_at(fault: Fault, start: Point, end: Point, meeting: Meeting) {
+  require meets(fault, start, end, meeting)
+  claim (meeting.whole - meeting.part) * offset(fault, start) + meeting.part * offset(fault, end)
+    == 0
 }
 
 // The side of the straight piece from `start` to `end`. It may touch the fault with one end, but

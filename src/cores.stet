@@ -1,5 +1,5 @@
 // Decides which core runs a point's RQD may be drawn from.
-import ./blocks { Block, offset }
+import ./blocks { Block, is_between, offset }
 import ./site { Borehole, Depth, Fault, Formation, Point, Run, Site }
 
 // The spec's rule: the whole run is in this formation, and on the point's side of every fault.
@@ -44,12 +44,42 @@ pub proof fn no_core_is_across_a_fault(
   require faults.has(fault), is_valid_source(faults, hole, run, formation, point)
   require run.span.top < depth < run.span.bottom
   claim offset(fault, hole.point_at(depth)) * offset(fault, point) > 0
+  claim not is_between(
+    fault,
+    Point { chainage: hole.chainage, elevation: hole.collar - depth },
+    point,
+  )
 
+  blocks.offsets_tell_the_sides(fault, hole.point_at(depth), point)
   spec across = fault.to.chainage - fault.from.chainage
   spec inside = offset(fault, hole.point_at(depth))
   prove offset(fault, hole.point_at(run.span.top)) == inside + across * (depth - run.span.top)
   prove offset(fault, hole.point_at(run.span.bottom)) == inside - across * (run.span.bottom - depth)
   prove if offset(fault, point) > 0 { inside > 0 } else { inside < 0 }
+}
+
+// Nor is the rule too strict: only a fault that is in the way rules out a run of the formation.
+pub proof fn core_with_no_fault_in_the_way_is_valid(
+  faults: [Fault],
+  hole: Borehole,
+  run: Run,
+  formation: Formation,
+  point: Point,
+) {
+  spec top = hole.point_at(run.span.top)
+  spec bottom = hole.point_at(run.span.bottom)
+
+  require is_in_formation(hole, run, formation)
+  require every fault in faults {
+    not is_between(fault, top, point) and not is_between(fault, bottom, point)
+  }
+
+  claim is_valid_source(faults, hole, run, formation, point)
+
+  prove every fault in faults { is_on_same_side(fault, top, bottom, point) } by {
+    blocks.offsets_tell_the_sides(fault, top, point)
+    blocks.offsets_tell_the_sides(fault, bottom, point)
+  }
 }
 
 // One formation within one fault block.
