@@ -1,5 +1,7 @@
 // The faults cut the section into blocks. Two places are in one block if they're on the same side
 // of every fault.
+part proofs/blocks
+
 import ./site { Borehole, Depth, Fault, Point, Span }
 
 // As seen from a fault's first point, facing its second.
@@ -98,24 +100,91 @@ pub fn block_of_piece(faults: [Fault], start: Point, end: Point) -> Block? {
 }
 
 // Returns none if the point is on a fault.
-pub fn block_at(faults: [Fault], point: Point) -> Block? { block_of_piece(faults, point, point) }
+pub fn block_at(faults: [Fault], point: Point) -> Block? {
+  claim (result is none) == any fault in faults { offset(fault, point) == 0 }
+  claim if result is some(block) { is_inside(faults, block, point) }
+
+  block_of_piece(faults, point, point)
+}
+
+pub spec fn is_inside(faults: [Fault], block: Block, point: Point) -> Bool {
+  block.size == faults.size and every i in 0..faults.size {
+    block[i] is not :neither and block[i] == side_of(faults[i], point, point)
+  }
+}
+
+// A depth that is exactly at a fault is on the side of the ground below it.
+pub spec fn side_at(fault: Fault, hole: Borehole, depth: Depth) -> Side {
+  here = offset(fault, hole.point_at(depth))
+  sign = if here != 0 { here } else { fault.from.chainage - fault.to.chainage }
+  if sign > 0 { :left } else if sign < 0 { :right } else { :neither }
+}
+
+// The stretch has every depth at which the hole is inside the block, and none in another block.
+pub spec fn is_stretch(faults: [Fault], hole: Borehole, block: Block, stretch: Span?) -> Bool {
+  (every depth in 0..hole.depth() {
+    if is_inside(faults, block, hole.point_at(depth)) {
+      stretch is some(span) and span.top <= depth < span.bottom
+    }
+  }) and (if stretch is some(span) { stays_in(faults, hole, block, span) })
+}
+
+pub spec fn stays_in(faults: [Fault], hole: Borehole, block: Block, span: Span) -> Bool {
+  block.size == faults.size and every i in 0..faults.size {
+    every depth in span.top..span.bottom { side_at(faults[i], hole, depth) == block[i] }
+  }
+}
 
 // The depths over which the hole is in each block that it enters. A block is convex, so the hole
 // never enters one twice.
 pub fn stretches(faults: [Fault], hole: Borehole) -> Map<Block, Span> {
-  var cuts: List<Depth> = [0, hole.depth()]
-  cuts.append(faults.filter_map(fault => crossing_depth(fault, hole)))
-  cuts.sort()
-  cuts.dedup()
+  claim every block: Block { is_stretch(faults, hole, block, result.get(block)) }
 
+  cuts = cuts_of(faults, hole)
   var found = Map<Block, Span>()
   for i in 1..cuts.size {
+    invariant every block, span in found {
+      span.bottom <= cuts[i - 1] and is_stretch(faults, hole, block, span)
+    }
+
+    invariant every depth in 0..cuts[i - 1] {
+      every block: Block {
+        if is_inside(faults, block, hole.point_at(depth)) { found.has(block) }
+      }
+    }
+
+    proof between_cuts(faults, hole, cuts, i)
+
     // The top of a stretch may be on a fault, so ask about its last millimetre.
     block = block_at(faults, hole.point_at(cuts[i] - 1)) else continue
     found[block] = Span { top: cuts[i - 1], bottom: cuts[i] }
   }
 
   found
+}
+
+// The two ends of the hole and each depth at which it changes block, from the top down.
+fn cuts_of(faults: [Fault], hole: Borehole) -> List<Depth> {
+  claim are_cuts(faults, hole, result)
+
+  var cuts: List<Depth> = [0, hole.depth()]
+  cuts.append(faults.filter_map(fault => crossing_depth(fault, hole)))
+  cuts.sort()
+  cuts.dedup()
+  cuts
+}
+
+spec fn are_cuts(faults: [Fault], hole: Borehole, cuts: [Depth]) -> Bool {
+  cuts.size > 0
+    and cuts[0] == 0
+    and cuts[cuts.size - 1] == hole.depth()
+    and cuts.strictly_sorted((a, b) => a < b)
+    and (every fault in faults {
+      if crossing_depth(fault, hole) is some(cut) { cuts.has(cut) }
+    })
+    and every cut in cuts {
+      cut == 0 or cut == hole.depth() or any fault in faults { crossing_depth(fault, hole) == cut }
+    }
 }
 
 // The first whole millimetre that is at the fault or past it.
