@@ -4,10 +4,18 @@
 // from one to the other, and beyond the outermost it runs parallel to that one. With no ties it's
 // level.
 import ./matching { Bed, Beds, Match }
-import ./site { Borehole, Chainage, Elevation, Formation, Interval, Point, Span }
+import ./site {
+  Borehole, Chainage, Elevation, Formation, Interval, Point, Span, intervals_descend, is_logged,
+}
 
 // The part of a borehole's log that is in the block. It has no stretch if the hole isn't in it.
-pub type Column { chainage: Chainage, collar: Elevation, stretch: Span?, beds: List<Interval> }
+pub type Column {
+  chainage: Chainage,
+  collar: Elevation,
+  pub readonly stretch: Span?,
+  beds: List<Interval>,
+}
+  claim intervals_descend(@beds)
 
 // A line along the bedding, by the depth at which it reaches each hole. That may be above the
 // collar or below the end of the log.
@@ -18,9 +26,24 @@ pub data Placement { formation: Formation, bedding: Tie }
 
 // The ties run from the top down. They may meet at a hole, where a bed pinches out, but never
 // cross.
-pub type Correlation { left: Column, right: Column, ties: List<Tie> }
+pub type Correlation { pub readonly left: Column, pub readonly right: Column, ties: List<Tie> }
+  claim @left.chainage < @right.chainage
+
+// Within its stretch the column has just what the hole logged, and outside it has nothing.
+pub spec fn Column.is_part_of(self, hole: Borehole) -> Bool {
+  @chainage == hole.chainage and @collar == hole.collar and every depth: Int, formation: Formation {
+    @has(depth, formation) == (@reaches(depth) and is_logged(hole.intervals, depth, formation))
+  }
+}
+
+pub spec fn Column.has(self, depth: Int, formation: Formation) -> Bool {
+  is_logged(@beds, depth, formation)
+}
 
 pub fn Column.new(hole: Borehole, stretch: Span?) -> Column {
+  claim result.stretch == stretch and result.is_part_of(hole)
+
+  proof site.logs_are_in_order(hole)
   beds = hole.intervals.filter_map(interval => {
     inside = try stretch
     if not interval.span.overlaps(inside) { return none }
@@ -32,11 +55,13 @@ pub fn Column.new(hole: Borehole, stretch: Span?) -> Column {
   Column { chainage: hole.chainage, collar: hole.collar, stretch, beds }
 }
 
-fn Column.reaches(self, depth: Int) -> Bool {
+pub fn Column.reaches(self, depth: Int) -> Bool {
   @stretch is some(span) and span.top <= depth < span.bottom
 }
 
 fn Column.formation_at(self, depth: Int) -> Formation? {
+  claim every formation: Formation { (result == formation) == @has(depth, formation) }
+
   bed = try @beds.get(@beds.partition_point(bed => bed.span.bottom <= depth))
   if bed.span.top <= depth { bed.formation } else { none }
 }
@@ -64,6 +89,7 @@ fn Column.lenses(self, beds: Beds, host: Formation) -> List<List<Span>> {
 
 pub fn Correlation.new(take left: Column, take right: Column) -> Correlation {
   require left.chainage < right.chainage
+  claim result.left == old left and result.right == old right
 
   matches = matching.match_beds(left.beds_to_match(), right.beds_to_match())
   var correlation = Correlation { left, right, ties: [] }
@@ -168,9 +194,22 @@ fn Correlation.from_right(self, depth: Int) -> Int {
 }
 
 // A line along the bedding, and whether its bed thins to nothing at either hole.
-data Bedding { tie: Tie, pinched_left: Bool = false, pinched_right: Bool = false }
+pub data Bedding { tie: Tie, pinched_left: Bool = false, pinched_right: Bool = false }
 
-fn Correlation.bedding_at(self, chainage: Int, elevation: Int) -> Bedding {
+pub fn Correlation.bedding_at(self, chainage: Int, elevation: Int) -> Bedding {
+  require @left.chainage <= chainage <= @right.chainage
+  spec on_left = @left.collar - result.tie.left
+  spec on_right = @right.collar - result.tie.right
+  spec from_left = chainage - @left.chainage
+  spec from_right = @right.chainage - chainage
+  spec miss = (on_left - elevation) * from_right + (on_right - elevation) * from_left
+
+  // The line passes within a millimetre of the point, and through it if that's at a hole.
+  claim miss.abs() < from_left + from_right
+  claim if chainage == @left.chainage { on_left == elevation and not result.pinched_left }
+  claim if chainage == @right.chainage { on_right == elevation and not result.pinched_right }
+  claim not (result.pinched_left and result.pinched_right)
+
   if @ties.is_empty() {
     return Bedding { tie: Tie { left: @left.collar - elevation, right: @right.collar - elevation } }
   }
@@ -190,6 +229,14 @@ fn Correlation.bedding_at(self, chainage: Int, elevation: Int) -> Bedding {
   lower = @ties[above]
   part = depth - upper_depth
   thickness = blend(lower.left, lower.right, along, width) - upper_depth
+  proof shares_add_up(
+    lower.left - upper.left,
+    lower.right - upper.right,
+    from_right,
+    from_left,
+    part,
+    thickness,
+  )
   Bedding {
     tie: Tie {
       left: upper.left + share(lower.left - upper.left, part, thickness),
@@ -207,9 +254,54 @@ pub fn blend(left: Int, right: Int, along: Int, width: Int) -> Int {
 
 fn share(length: Int, part: Int, whole: Int) -> Int { Int(i128(length) * part / whole) }
 
-// Follows the bedding to the nearer hole that it reaches, and takes the formation logged there.
+// Each share is rounded by less than a millimetre, and so is any blend of the two.
+proof fn shares_add_up(
+  left: Int,
+  right: Int,
+  left_weight: Int,
+  right_weight: Int,
+  part: Int,
+  whole: Int,
+) {
+  require left_weight >= 0, right_weight >= 0, whole > 0
+  require whole == left * left_weight + right * right_weight
+
+  spec error = left * part / whole * left_weight + right * part / whole * right_weight - part
+  claim error.abs() < left_weight + right_weight
+
+  spec left_rest = left * part - left * part / whole * whole
+  spec right_rest = right * part - right * part / whole * whole
+  prove left_rest.abs() < whole and right_rest.abs() < whole
+  prove error * whole == -(left_rest * left_weight + right_rest * right_weight)
+  prove (left_rest * left_weight).abs() <= (whole - 1) * left_weight
+  prove (right_rest * right_weight).abs() <= (whole - 1) * right_weight
+}
+
+// The bedding is followed to the nearer hole that it reaches, and this formation is logged there.
+// It doesn't reach a hole at which its bed pinches out.
+pub spec fn Correlation.leads_to(
+  self,
+  bedding: Bedding,
+  point: Point,
+  formation: Formation,
+) -> Bool {
+  reaches_left = @left.reaches(bedding.tie.left) and not bedding.pinched_left
+  reaches_right = @right.reaches(bedding.tie.right) and not bedding.pinched_right
+  is_past_halfway = 2 * point.chainage > @left.chainage + @right.chainage
+  if reaches_right and (is_past_halfway or not reaches_left) {
+    @right.has(bedding.tie.right, formation)
+  } else {
+    reaches_left and @left.has(bedding.tie.left, formation)
+  }
+}
+
 pub fn Correlation.place(self, point: Point) -> Placement? {
   require @left.chainage <= point.chainage <= @right.chainage
+  spec bedding = @bedding_at(point.chainage, point.elevation)
+  claim if result is some(found) { found.bedding == bedding.tie }
+  claim every formation: Formation {
+    (result?.formation == formation) == @leads_to(bedding, point, formation)
+  }
 
   Bedding { tie, pinched_left, pinched_right } = @bedding_at(point.chainage, point.elevation)
   reaches_left = not pinched_left and @left.reaches(tie.left)
