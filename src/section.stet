@@ -1,9 +1,9 @@
 // Says what is at each point of the section.
-import ./blocks { Block }
+import ./blocks { Block, is_inside, is_stretch, side_at }
 import ./cores { Cores, is_valid_source }
 import ./correlation { Column, Correlation, Placement, blend }
 import ./rock_class { Rqd }
-import ./site { Borehole, Fault, Formation, Point, Site }
+import ./site { Borehole, Boreholes, Depth, Fault, Formation, Point, Site, is_logged }
 import ./weighting { Source }
 
 pub data Estimate { rqd: Rqd, sources: List<Source> }
@@ -16,6 +16,29 @@ pub type Ground =
 // A panel is the ground between one borehole and the next. It has a correlation for each block that
 // either of them enters.
 pub type Section { pub readonly cores: Cores, panels: List<Map<Block, Correlation>> }
+  claim @panels.size == @cores.site.boreholes.size - 1
+  claim every i, panel in @panels {
+    is_correlated(@cores.site.faults, @cores.site.boreholes[i], @cores.site.boreholes[i + 1], panel)
+  }
+
+spec fn is_correlated(
+  faults: [Fault],
+  left: Borehole,
+  right: Borehole,
+  panel: Map<Block, Correlation>,
+) -> Bool {
+  every block: Block {
+    if panel.get(block) is some(found) {
+      is_column(faults, left, block, found.left) and is_column(faults, right, block, found.right)
+    } else {
+      is_stretch(faults, left, block, none) and is_stretch(faults, right, block, none)
+    }
+  }
+}
+
+spec fn is_column(faults: [Fault], hole: Borehole, block: Block, column: Column) -> Bool {
+  column.is_part_of(hole) and is_stretch(faults, hole, block, column.stretch)
+}
 
 pub fn Section.new(take site: Site) -> Section {
   claim result.cores.site == old site
@@ -26,6 +49,8 @@ pub fn Section.new(take site: Site) -> Section {
 }
 
 fn correlate(faults: [Fault], left: Borehole, right: Borehole) -> Map<Block, Correlation> {
+  claim is_correlated(faults, left, right, result)
+
   in_left = blocks.stretches(faults, left)
   in_right = blocks.stretches(faults, right)
   Map.of(
@@ -38,16 +63,14 @@ fn correlate(faults: [Fault], left: Borehole, right: Borehole) -> Map<Block, Cor
 }
 
 // The position of the borehole on the left of the panel that has this chainage.
-pub fn panel_at(holes: [Borehole], chainage: Int) -> Size? {
-  require holes.size >= 2
+pub fn panel_at(holes: Boreholes, chainage: Int) -> Size? {
+  claim (result is not none) == (holes[0].chainage <= chainage <= holes[holes.size - 1].chainage)
   claim if result is some(panel) {
     panel < holes.size - 1 and holes[panel].chainage <= chainage <= holes[panel + 1].chainage
   }
 
-  if chainage == holes[holes.size - 1].chainage and holes[holes.size - 2].chainage <= chainage {
-    return holes.size - 2
-  }
-
+  proof site.boreholes_are_in_order(holes)
+  if chainage == holes[holes.size - 1].chainage { return holes.size - 2 }
   passed = holes.partition_point(hole => hole.chainage <= chainage)
   if 0 < passed < holes.size { passed - 1 } else { none }
 }
@@ -61,6 +84,26 @@ pub fn Section.ground_at(self, point: Point) -> Ground {
     panel_at(site.boreholes, point.chainage) is some(panel)
       and has_no_source(site, panel, formation, point)
       and has_no_source(site, panel + 1, formation, point)
+  }
+
+  // A formation is one that a neighboring hole logged on the point's side of every fault.
+  claim if result is :known(formation, _) {
+    panel_at(site.boreholes, point.chainage) is some(panel)
+      and (is_logged_in_block(site.faults, site.boreholes[panel], formation, point)
+        or is_logged_in_block(site.faults, site.boreholes[panel + 1], formation, point))
+  }
+
+  // All the ground between the surface and the ends of the holes is placed, and no other.
+  claim match panel_at(site.boreholes, point.chainage) {
+    none => result is :outside
+    some(panel) => match level_of(site.boreholes[panel], site.boreholes[panel + 1], point) {
+      :above_ground => result is :outside
+      :below_holes => result is :unknown
+      :drilled => match @place(panel, point) {
+        none => result is :unknown
+        some(placed) => result is :known(formation, _) and formation == placed.formation
+      }
+    }
   }
 
   panel = panel_at(@cores.site.boreholes, point.chainage) else return :outside
@@ -81,7 +124,66 @@ fn is_above_line(left: Point, right: Point, point: Point) -> Bool {
   point.elevation * width > blend(left.elevation, right.elevation, along, width)
 }
 
+pub type Level = above_ground | drilled | below_holes
+
+// The surface runs straight from collar to collar, and the drilled ground ends at a straight line
+// from the end of one hole to the end of the other.
+pub spec fn level_of(left: Borehole, right: Borehole, point: Point) -> Level {
+  width = right.chainage - left.chainage
+  along = point.chainage - left.chainage
+  below_surface = (left.collar - point.elevation) * width + (right.collar - left.collar) * along
+  drilled = left.depth() * width + (right.depth() - left.depth()) * along
+  if below_surface < 0 {
+    :above_ground
+  } else if below_surface < drilled {
+    :drilled
+  } else {
+    :below_holes
+  }
+}
+
+pub spec fn is_logged_in_block(
+  faults: [Fault],
+  hole: Borehole,
+  formation: Formation,
+  point: Point,
+) -> Bool {
+  any depth: Depth { is_logged_at(faults, hole, depth, formation, point) }
+}
+
+// The hole has this formation at this depth, and is on the point's side of every fault there.
+spec fn is_logged_at(
+  faults: [Fault],
+  hole: Borehole,
+  depth: Int,
+  formation: Formation,
+  point: Point,
+) -> Bool {
+  logged = Depth.of(depth) else return false
+  is_logged(hole.intervals, logged, formation) and every fault in faults {
+    side = side_at(fault, hole, logged)
+    side is not :neither and side == blocks.side_of(fault, point, point)
+  }
+}
+
 fn Section.place(self, panel: Size, point: Point) -> Placement? {
+  require panel < @panels.size
+  spec faults = @cores.site.faults
+  spec left = @cores.site.boreholes[panel]
+  spec right = @cores.site.boreholes[panel + 1]
+  claim if result is some(placed) {
+    is_logged_at(faults, left, placed.bedding.left, placed.formation, point)
+      or is_logged_at(faults, right, placed.bedding.right, placed.formation, point)
+  }
+
+  // A point that isn't on a fault is placed by its block's correlation, if either hole enters that.
+  claim if blocks.block_at(faults, point) is some(block) {
+    match @panels[panel].get(block) {
+      some(found) => result == found.place(point)
+      none => result is none
+    }
+  }
+
   block = try blocks.block_at(@cores.site.faults, point)
   (try @panels[panel].get(block)).place(point)
 }

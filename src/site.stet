@@ -79,7 +79,7 @@ pub proof fn logs_are_in_order(hole: Borehole) {
   claim runs_descend(hole.runs)
 }
 
-pub proof fn boreholes_are_in_order(site: Site) { claim chainages_rise(site.boreholes) }
+pub proof fn boreholes_are_in_order(holes: Boreholes) { claim chainages_rise(holes) }
 
 pub fn metres_text(millimetres: Int) -> Text {
   Metres.units(millimetres).text().without_trailing_zeros()
