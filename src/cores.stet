@@ -1,6 +1,6 @@
 // Decides which core runs a point's RQD may be drawn from.
 import ./blocks { Block, is_between, offset }
-import ./site { Borehole, Depth, Fault, Formation, Point, Run, Site }
+import ./site { Borehole, Depth, Fault, Formation, Point, Run, Site, runs_descend }
 
 // The spec's rule: the whole run is in this formation, and on the point's side of every fault.
 pub spec fn is_valid_source(
@@ -92,7 +92,7 @@ pub type Cores { pub readonly site: Site, groups: List<Map<Domain?, List<Run>>> 
 
 spec fn is_grouped(faults: [Fault], hole: Borehole, groups: Map<Domain?, List<Run>>) -> Bool {
   (every domain, runs in groups {
-    every run in runs {
+    runs_descend(runs) and every run in runs {
       hole.runs.has(run) and domain_of(faults, hole, run) == domain
     }
   })
@@ -111,6 +111,7 @@ pub fn Cores.new(take site: Site) -> Cores {
 fn group_runs(faults: [Fault], hole: Borehole) -> Map<Domain?, List<Run>> {
   claim is_grouped(faults, hole, result)
 
+  proof site.logs_are_in_order(hole)
   hole.runs.group_by(run => domain_of(faults, hole, run))
 }
 
@@ -132,6 +133,7 @@ fn block_of(faults: [Fault], hole: Borehole, run: Run) -> Block? {
 pub fn Cores.valid_runs(self, hole: Size, formation: Formation, point: Point) -> [Run] {
   require hole < @site.boreholes.size
   spec borehole = @site.boreholes[hole]
+  claim runs_descend(result)
   claim every run in result {
     borehole.runs.has(run) and is_valid_source(@site.faults, borehole, run, formation, point)
   }

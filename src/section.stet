@@ -4,7 +4,7 @@ import ./cores { Cores, is_valid_source }
 import ./correlation { Column, Correlation, Placement, blend }
 import ./rock_class { Rqd }
 import ./site { Borehole, Boreholes, Depth, Fault, Formation, Point, Site, is_logged }
-import ./weighting { Source }
+import ./weighting { Neighbor, Source }
 
 pub data Estimate { rqd: Rqd, sources: List<Source> }
 
@@ -101,7 +101,9 @@ pub fn Section.ground_at(self, point: Point) -> Ground {
       :below_holes => result is :unknown
       :drilled => match @place(panel, point) {
         none => result is :unknown
-        some(placed) => result is :known(formation, _) and formation == placed.formation
+        some(placed) => result is :known(formation, found)
+          and formation == placed.formation
+          and (if found is some(value) { is_interpolated(@cores, panel, placed, point, value) })
       }
     }
   }
@@ -206,9 +208,34 @@ pub spec fn has_no_source(site: Site, hole: Int, formation: Formation, point: Po
   }
 }
 
+// The value is drawn from the valid runs that are nearest to the point's bedding in each hole.
+spec fn is_interpolated(
+  cores: Cores,
+  panel: Size,
+  placement: Placement,
+  point: Point,
+  found: Estimate,
+) -> Bool {
+  panel < cores.site.boreholes.size - 1
+    and weighting.is_interpolated(
+      found.sources,
+      Neighbor {
+        runs: cores.valid_runs(panel, placement.formation, point),
+        depth: placement.bedding.left,
+        distance: point.chainage - cores.site.boreholes[panel].chainage,
+      },
+      Neighbor {
+        runs: cores.valid_runs(panel + 1, placement.formation, point),
+        depth: placement.bedding.right,
+        distance: cores.site.boreholes[panel + 1].chainage - point.chainage,
+      },
+    )
+}
+
 fn estimate(cores: Cores, panel: Size, placement: Placement, point: Point) -> Estimate? {
   require panel < cores.site.boreholes.size - 1
   claim if result is some(found) { is_sound(cores.site, placement.formation, point, found) }
+  claim if result is some(found) { is_interpolated(cores, panel, placement, point, found) }
   claim if result is none {
     has_no_source(cores.site, panel, placement.formation, point)
       and has_no_source(cores.site, panel + 1, placement.formation, point)
