@@ -1,9 +1,11 @@
 // Says what is at each point of the section.
+part proofs/section
+
 import ./blocks { Block, is_inside, is_stretch, side_at }
 import ./cores { Cores, is_valid_source }
 import ./correlation { Column, Correlation, Placement, blend }
 import ./rock_class { Rqd }
-import ./site { Borehole, Boreholes, Depth, Fault, Formation, Point, Site, is_logged }
+import ./site { Borehole, Boreholes, Depth, Fault, Formation, Point, Run, Site, is_logged }
 import ./weighting { Neighbor, Source }
 
 pub data Estimate { rqd: Rqd, sources: List<Source> }
@@ -251,4 +253,50 @@ fn estimate(cores: Cores, panel: Size, placement: Placement, point: Point) -> Es
   )
   if sources.is_empty() { return none }
   Estimate { rqd: weighting.weighted_mean(sources), sources }
+}
+
+// At a borehole, the section has the logged formation. Only a point on a fault is left out.
+pub proof fn a_hole_has_its_logged_formation(
+  section: Section,
+  at: Size,
+  depth: Depth,
+  formation: Formation,
+) {
+  spec logs = section.cores.site
+
+  require at < logs.boreholes.size
+
+  spec hole = logs.boreholes[at]
+  spec point = hole.point_at(depth)
+
+  require is_logged(hole.intervals, depth, formation)
+  require every fault in logs.faults { blocks.offset(fault, point) != 0 }
+
+  claim section.ground_at(point) is :known(drawn, _) and drawn == formation
+
+  placed_at_a_hole(section, at, depth, formation)
+}
+
+// At the middle of a run that is valid there, the section has that run's RQD.
+pub proof fn a_run_has_its_logged_rqd(section: Section, at: Size, run: Run, formation: Formation) {
+  spec logs = section.cores.site
+
+  require at < logs.boreholes.size
+
+  spec hole = logs.boreholes[at]
+  spec point = hole.point_at(run.span.middle())
+
+  require hole.runs.has(run), is_valid_source(logs.faults, hole, run, formation, point)
+
+  claim section.ground_at(point) is :known(_, some(found)) and found.rqd == run.rqd
+
+  spec middle = run.span.middle()
+  spec runs = section.cores.valid_runs(at, formation, point)
+  placed_at_a_hole(section, at, middle, formation)
+  prove runs.has(run)
+  prove section.ground_at(point) is :known(_, some(_))
+  if section.ground_at(point) is :known(_, some(found)) {
+    prove weighting.are_nearest(found.sources, runs, middle)
+    a_run_is_nearest_to_its_middle(found.sources, runs, run)
+  }
 }
