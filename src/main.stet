@@ -31,6 +31,10 @@ table Exit     | code: u8 {
 
 type Failure { exit: Exit, message: Text }
 
+// Nothing is saved unless the site file was accepted, and there's no other way to change a file.
+claim before io.save_or_print(_, _) { site_file.parse returned _ }
+claim never uses files except [io.read_text, io.is_same_file, io.save_or_print]
+
 fn run(options: Options) {
   text = read_site(options) catch io.Error(e) {
     fail Failure { exit: :cannot_start, message: "{e}" }
@@ -45,8 +49,11 @@ fn run(options: Options) {
   model = Section(logged)
   for warning in model.cores.warnings() { io.print_error("rqd-section: warning: {warning}") }
 
-  file = drawing.draw(model, layout).to_ppm()
-  io.save_or_print(options.picture.path(), add => add(file)) catch e {
+  save(options.picture.path(), drawing.draw(model, layout).to_ppm())
+}
+
+fn save(path: Path, file: [u8]) {
+  io.save_or_print(path, add => add(file)) catch e {
     fail Failure { exit: :not_saved, message: "{e}" }
   }
 }

@@ -40,6 +40,18 @@ test "a log that contradicts itself leaves the old picture alone" with scenarios
   })
 }
 
+// This is the command's last step alone, since drawing again for each fault would take minutes.
+fn only_save() -> u8 {
+  save("old.ppm", "a new picture") catch e { return e.exit.code }
+  0
+}
+
+test "a crash or a failing disk leaves the old picture or the whole new one" with scenarios {
+  scenarios.run(only_save, autostart: false, files: [("old.ppm", "old")], () => {
+    scenarios.check_all_or_nothing("")
+  })
+}
+
 test "never overwrites the site file" with scenarios {
   with_site(logs, () => {
     stderr = "rqd-section: the picture would overwrite the site file\n"
