@@ -1,3 +1,6 @@
+import ./blocks
+import ./samples
+
 // Each character is a metre of the log, and a dot wasn't logged.
 fn column(chainage: Int, collar: Int, letters: Str) -> Column {
   var intervals = List<Interval>(), top = 0
@@ -102,5 +105,24 @@ test "between two complete logs, no ground is unknown" (left: List<Letter>, righ
   for metres in [10, 50, 90] {
     rows = (left.size * (100 - metres) + right.size * metres) / 100
     expect not beds.log_at(metres, rows).contains(".")
+  }
+}
+
+test "between two ties, the bedding is at the same share of the bed in both holes" {
+  beds = between("abbbbc", "aaabbbbbbbbc")
+  expect beds.place(Point { chainage: 50_000, elevation: -3500 })?.bedding
+    == Tie { left: 2000, right: 5000 }
+}
+
+test "ties never cross in any block of a faulted site" (seed: u64) {
+  logged = samples.broken(seed)
+  for i in 1..logged.boreholes.size {
+    left = logged.boreholes[i - 1]
+    right = logged.boreholes[i]
+    in_right = blocks.stretches(logged.faults, right)
+    for block, stretch in blocks.stretches(logged.faults, left) {
+      ties = Correlation(Column(left, stretch), Column(right, in_right.get(block))).ties
+      expect ties.map(tie => tie.left).is_sorted() and ties.map(tie => tie.right).is_sorted()
+    }
   }
 }

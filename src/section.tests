@@ -1,3 +1,4 @@
+import ./samples
 import ./site { Run }
 import ./site_file
 
@@ -169,6 +170,33 @@ test "at a borehole, the section agrees with the log" (holes: [Hole; 3], lines: 
         if run.span.middle() == depth and may_use(logged.faults, hole, run, formation, point) {
           expect found?.rqd == run.rqd
         }
+      }
+    }
+  }
+}
+
+type Percent = Int where 0 <= it <= 100
+
+test "where two holes have the same beds, straight contacts divide them to the millimetre" (
+  seed: u64,
+  percent: Percent,
+) {
+  logged = samples.layered(seed)
+  section = Section(logged)
+  for i in 1..logged.boreholes.size {
+    left = logged.boreholes[i - 1]
+    right = logged.boreholes[i]
+    width = right.chainage - left.chainage
+    along = width * percent / 100
+    for at, bed in left.intervals {
+      // The first whole millimetre at or under the bed's top, and the last one over its bottom.
+      tops = (left.collar - bed.span.top, right.collar - right.intervals[at].span.top)
+      bottoms = (left.collar - bed.span.bottom, right.collar - right.intervals[at].span.bottom)
+      highest = tops.0 + ((tops.1 - tops.0) * along).floor_div(width)
+      lowest = bottoms.0 + ((bottoms.1 - bottoms.0) * along).floor_div(width) + 1
+      for elevation in [highest, (highest + lowest) / 2, lowest] {
+        point = Point { chainage: left.chainage + along, elevation }
+        expect section.ground_at(point) is :known(formation, _) and formation == bed.formation
       }
     }
   }
