@@ -1,5 +1,7 @@
 import shading
-import ./site { Point }
+import ./inspection { Inspection }
+import ./samples
+import ./site { Point, Site }
 import ./site_file
 
 // A drawing at the default size, as it would be saved.
@@ -97,4 +99,30 @@ test "a borehole's column shows a run that isn't interpolated, and one thinner t
 
 test "a borehole doesn't hide a fault that runs down it" {
   expect Picture(graded + "fault F 0 0 0 1").color(0, 70) == "76107e"
+}
+
+fn inspect(logged: Site, width: Int, height: Int) -> Inspection {
+  layout = Sheet(logged, width, height)
+  model = Section(logged)
+  picture = Inspection(model, layout, draw(model, layout).to_ppm())
+  picture.check_ground()
+  picture
+}
+
+test "pictures of broken ground show their sites" {
+  set_time_limit(120s)
+  seed = each(0..16)
+  _ = inspect(samples.broken(u64(seed)), 800 + seed * 137 % 500, 500 + seed * 59 % 300)
+}
+
+test "pictures of layered ground show their sites" {
+  set_time_limit(120s)
+  seed = each(0..8)
+  _ = inspect(samples.layered(u64(seed)), 800 + seed * 211 % 500, 500 + seed * 83 % 300)
+}
+
+test "very wide, very tall and large pictures show their sites" {
+  set_time_limit(300s)
+  (seed, width, height) = each((101, 8000, 500), (102, 800, 8000), (103, 2801, 1753))
+  _ = inspect(samples.broken(u64(seed)), width, height)
 }

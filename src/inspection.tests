@@ -1,0 +1,190 @@
+// Reads a saved picture back, and compares it with its site. Positions are worked out here from the
+// logs and the plot's rectangle, and not by the sheet's own functions.
+import shading { Vec2, vec2 }
+import ./canvas { Canvas, center_of }
+import ./labels
+import ./section { Ground, Section }
+import ./sheet { Sheet }
+import ./site { Fault, Formation, Point, Site }
+
+// `names` is a black picture with only the names on it, since those may cover anything.
+pub type Inspection {
+  section: Section,
+  sheet: Sheet,
+  pixels: List<u8>,
+  names: List<u8>,
+  top_left: Point,
+  bottom_right: Point,
+}
+
+pub fn Inspection.new(take section: Section, sheet: Sheet, file: [u8]) -> Inspection {
+  header = "P6\n{sheet.width} {sheet.height}\n255\n"
+  pixels = copy file.strip_prefix(header) else panic("the header gives the size")
+  expect pixels.size == sheet.width * sheet.height * 3
+
+  var only_names = Canvas(sheet.width, sheet.height, shading.black)
+  labels.draw(edit only_names, section, sheet)
+  holes = section.cores.site.boreholes
+  var top_left = holes[0].point_at(0), bottom_right = holes[holes.size - 1].point_at(0)
+  for hole in holes {
+    top_left.elevation = max(top_left.elevation, hole.collar)
+    bottom_right.elevation = min(bottom_right.elevation, hole.collar - hole.depth())
+  }
+
+  names = copy only_names.to_ppm()[header.size..]
+  Inspection { section, sheet, pixels, names, top_left, bottom_right }
+}
+
+fn Inspection.site(self) -> read Site { @section.cores.site }
+
+fn Inspection.read(self, pixels: [u8], at: Vec2) -> u32 {
+  start = (whole(F64(at.y.floor())) * @sheet.width + whole(F64(at.x.floor()))) * 3
+  (u32(pixels[start]) << 16) | (u32(pixels[start + 1]) << 8) | u32(pixels[start + 2])
+}
+
+fn Inspection.color(self, at: Vec2) -> u32 { @read(@pixels, at) }
+
+fn whole(number: F64) -> Int { number.round().to_int() else panic("it's finite") }
+
+fn Inspection.position(self, point: Point) -> Vec2 {
+  plot = @sheet.plot
+  across =
+    F64(point.chainage - @top_left.chainage) / F64(@bottom_right.chainage - @top_left.chainage)
+  down =
+    F64(point.elevation - @top_left.elevation) / F64(@bottom_right.elevation - @top_left.elevation)
+  vec2(
+    shading.mix(plot.left, plot.right, F32(across)),
+    shading.mix(plot.top, plot.bottom, F32(down)),
+  )
+}
+
+fn Inspection.point(self, at: Vec2) -> Point {
+  plot = @sheet.plot
+  across = F64(at.x - plot.left) / F64(plot.right - plot.left)
+  down = F64(at.y - plot.top) / F64(plot.bottom - plot.top)
+  Point {
+    chainage: @top_left.chainage + whole(across * F64(@bottom_right.chainage - @top_left.chainage)),
+    elevation: @top_left.elevation
+      + whole(down * F64(@bottom_right.elevation - @top_left.elevation)),
+  }
+}
+
+fn Inspection.formation(self, point: Point) -> Formation? {
+  if @section.ground_at(point) is :known(formation, _) { formation } else { none }
+}
+
+// How far a position is from the endless line through two others, in pixels.
+fn distance(at: Vec2, from: Vec2, to: Vec2) -> F32 {
+  along = to - from
+  ((at.x - from.x) * along.y - (at.y - from.y) * along.x).abs() / along.length()
+}
+
+// Each of these says whether a line may have colored a pixel. A line's soft edge is half a pixel.
+fn Inspection.is_near_fault(self, at: Vec2, fault: Fault) -> Bool {
+  distance(at, @position(fault.from), @position(fault.to)) < 2.25 * @sheet.unit + 0.6
+}
+
+fn Inspection.is_near_surface(self, at: Vec2) -> Bool {
+  holes = @site().boreholes
+  reach = 1.5 * @sheet.unit + 0.6
+  any i in 1..holes.size {
+    from = @position(holes[i - 1].point_at(0))
+    to = @position(holes[i].point_at(0))
+    from.x - reach <= at.x <= to.x + reach and distance(at, from, to) < reach
+  }
+}
+
+fn Inspection.is_near_hole(self, at: Vec2) -> Bool {
+  border = @sheet.unit + 1.5
+  @site().boreholes.any(hole => {
+    top = @position(hole.point_at(0))
+    bottom = @position(hole.point_at(hole.depth()))
+    (at.x - top.x).abs() < 7 * @sheet.unit + border and top.y - border < at.y < bottom.y + border
+  })
+}
+
+// Looks for two formations on a small square around the position. The steps get finer, down to a
+// millimetre, so that it finds any seam that passes through.
+fn Inspection.is_near_contact(self, at: Vec2) -> Bool {
+  reach = vec2(@sheet.unit + 1.5, @sheet.unit + 1.5)
+  from = @point(at - reach)
+  to = @point(at + reach)
+  width = to.chainage - from.chainage
+  height = from.elevation - to.elevation
+  var first: Formation? = none, steps = 1
+  while steps <= 4 * max(width, height) {
+    for i in 0..=steps {
+      chainage = from.chainage + width * i / steps
+      elevation = to.elevation + height * i / steps
+      for point in [
+        Point { ..from, chainage },
+        Point { ..to, chainage },
+        Point { ..from, elevation },
+        Point { ..to, elevation },
+      ] {
+        found = @formation(point) else continue
+        if first is some(other) and other != found { return true }
+        first = found
+      }
+    }
+
+    steps *= 4
+  }
+
+  false
+}
+
+// Whether something that is drawn after the contacts may be here.
+fn Inspection.is_covered(self, at: Vec2) -> Bool {
+  @read(@names, at) != 0
+    or @is_near_hole(at)
+    or @is_near_surface(at)
+    or @site().faults.any(fault => @is_near_fault(at, fault))
+}
+
+table color_of_rqd(rqd: Int) -> u32 {
+  0..=24  => 0xd7302a
+  25..=49 => 0xfb9d59
+  50..=74 => 0xfee999
+  75..=89 => 0xabdda4
+  else    => 0x4b97c9
+}
+
+fn is_fill_for(ground: Ground, color: u32) -> Bool {
+  match ground {
+    :outside => color == 0xffffff
+    :known(_, some(found)) => color == color_of_rqd(found.rqd)
+    :unknown | :known(_, none) => color % 0x010101 == 0 and 0x9a9a9a <= color <= 0xf2f2f2
+  }
+}
+
+// Looks at about 60,000 pixels, in rows and columns that differ from one size to the next.
+pub fn Inspection.check_ground(self) {
+  plot = @sheet.plot
+  width = whole(F64(plot.right - plot.left))
+  area = width * whole(F64(plot.bottom - plot.top))
+  var seen = 0, excused = 0, hatched = 0, on_hatch_lines = 0
+  var step = area / 60_000
+  while step.gcd(width) > 1 { step += 1 }
+  for i in 0..area by step {
+    at = vec2(plot.left, plot.top) + center_of(i % width, i / width)
+    point = @point(at)
+    ground = @section.ground_at(point)
+    color = @color(at)
+    seen += 1
+    if not is_fill_for(ground, color) {
+      if not (@is_covered(at) or @is_near_contact(at)) {
+        panic("the pixel at {at.x}, {at.y} is {Int(color).hex(6)}, but {point} is {ground}")
+      }
+
+      excused += 1
+    } else if ground is :unknown | :known(_, none) {
+      hatched += 1
+      if color < 0xd0d0d0 { on_hatch_lines += 1 }
+    }
+  }
+
+  // Lines and names leave most of the ground showing, and hatching is neither blank nor solid.
+  expect excused < seen / 6
+  if hatched > 1000 { expect hatched / 20 < on_hatch_lines < hatched / 3 }
+}
