@@ -105,7 +105,7 @@ fn inspect(logged: Site, width: Int, height: Int) -> Inspection {
   layout = Sheet(logged, width, height)
   model = Section(logged)
   picture = Inspection(model, layout, draw(model, layout).to_ppm())
-  picture.check_ground()
+  picture.check_all()
   picture
 }
 

@@ -1,11 +1,12 @@
 // Reads a saved picture back, and compares it with its site. Positions are worked out here from the
 // logs and the plot's rectangle, and not by the sheet's own functions.
-import shading { Vec2, vec2 }
+import shading { Rgb, Vec2, srgb, vec2 }
 import ./canvas { Canvas, center_of }
 import ./labels
+import ./palette
 import ./section { Ground, Section }
 import ./sheet { Sheet }
-import ./site { Fault, Formation, Point, Site }
+import ./site { Borehole, Fault, Formation, Point, Site }
 
 // `names` is a black picture with only the names on it, since those may cover anything.
 pub type Inspection {
@@ -80,13 +81,13 @@ fn distance(at: Vec2, from: Vec2, to: Vec2) -> F32 {
 }
 
 // Each of these says whether a line may have colored a pixel. A line's soft edge is half a pixel.
-fn Inspection.is_near_fault(self, at: Vec2, fault: Fault) -> Bool {
-  distance(at, @position(fault.from), @position(fault.to)) < 2.25 * @sheet.unit + 0.6
+fn Inspection.is_near_fault(self, at: Vec2, fault: Fault, margin: F32 = 0) -> Bool {
+  distance(at, @position(fault.from), @position(fault.to)) < 2.25 * @sheet.unit + 0.6 + margin
 }
 
-fn Inspection.is_near_surface(self, at: Vec2) -> Bool {
+fn Inspection.is_near_surface(self, at: Vec2, margin: F32 = 0) -> Bool {
   holes = @site().boreholes
-  reach = 1.5 * @sheet.unit + 0.6
+  reach = 1.5 * @sheet.unit + 0.6 + margin
   any i in 1..holes.size {
     from = @position(holes[i - 1].point_at(0))
     to = @position(holes[i].point_at(0))
@@ -159,7 +160,7 @@ fn is_fill_for(ground: Ground, color: u32) -> Bool {
 }
 
 // Looks at about 60,000 pixels, in rows and columns that differ from one size to the next.
-pub fn Inspection.check_ground(self) {
+fn Inspection.check_ground(self) {
   plot = @sheet.plot
   width = whole(F64(plot.right - plot.left))
   area = width * whole(F64(plot.bottom - plot.top))
@@ -187,4 +188,98 @@ pub fn Inspection.check_ground(self) {
   // Lines and names leave most of the ground showing, and hatching is neither blank nor solid.
   expect excused < seen / 6
   if hatched > 1000 { expect hatched / 20 < on_hatch_lines < hatched / 3 }
+}
+
+fn contrast(a: Rgb, b: Rgb) -> F32 { (a.r - b.r).abs() + (a.g - b.g).abs() + (a.b - b.b).abs() }
+
+// Whether one of the four pixels around a position is well on the way from its fill to this color.
+fn Inspection.shows(self, at: Vec2, line: u32) -> Bool {
+  [vec2(-0.5, -0.5), vec2(0.5, -0.5), vec2(-0.5, 0.5), vec2(0.5, 0.5)].any(shift => {
+    pixel = vec2((at.x + shift.x).floor() + 0.5, (at.y + shift.y).floor() + 0.5)
+    fill = palette.fill_for(@section.ground_at(@point(pixel))).color_at(pixel, @sheet.unit)
+    contrast(srgb(@color(pixel)), srgb(line)) < 0.6 * contrast(fill, srgb(line))
+  })
+}
+
+// A position for each pixel of the way from one place to another.
+fn along(from: Vec2, to: Vec2) -> List<Vec2> {
+  count = whole(F64((to - from).length())) + 1
+  List.filled_by(count, i => from.mix(to, (F32(i) + 0.5) / F32(count)))
+}
+
+fn Inspection.is_near_name(self, at: Vec2) -> Bool {
+  [vec2(-1, -1), vec2(1, -1), vec2(-1, 1), vec2(1, 1)].any(shift => @read(@names, at + shift) != 0)
+}
+
+// Each fault shows all the way through the ground, and stops at the surface.
+fn Inspection.check_faults(self) {
+  plot = @sheet.plot
+  diagonal = vec2(plot.right - plot.left, plot.bottom - plot.top).length()
+  for fault in @site().faults {
+    from = @position(fault.from)
+    heading = @position(fault.to) - from
+    reach = heading * (2 * diagonal / heading.length())
+    for at in along(from - reach, from + reach) {
+      if not (plot.left <= at.x <= plot.right and plot.top <= at.y <= plot.bottom) { continue }
+      if @is_near_name(at) { continue }
+      if @section.ground_at(@point(at)) is not :outside {
+        expect @shows(at, 0x76107e)
+      } else if not @is_near_surface(at, margin: @sheet.unit + 1) and not @is_near_hole(at) {
+        expect @color(at) == 0xffffff
+      }
+    }
+  }
+}
+
+fn Inspection.check_surface(self) {
+  holes = @site().boreholes
+  for i in 1..holes.size {
+    for at in along(@position(holes[i - 1].point_at(0)), @position(holes[i].point_at(0))) {
+      expect @shows(at, 0x5b3a1a) or @is_near_hole(at) or @is_under_fault_or_name(at)
+    }
+  }
+}
+
+fn Inspection.is_under_fault_or_name(self, at: Vec2) -> Bool {
+  @is_near_name(at) or @site().faults.any(fault => @is_near_fault(at, fault, margin: 1))
+}
+
+// A column shows only what was logged at about that depth, and no run is hidden by a better one.
+fn Inspection.check_column(self, hole: Borehole) {
+  rows = hole.runs.map(
+    run => (
+      @position(hole.point_at(run.span.top)).y,
+      @position(hole.point_at(run.span.bottom)).y,
+      run.rqd,
+    )
+  )
+
+  collar = @position(hole.point_at(0))
+  for y in whole(F64(collar.y))..whole(F64(@position(hole.point_at(hole.depth())).y)) {
+    at = vec2(collar.x, F32(y) + 0.5)
+    if @is_under_fault_or_name(at) { continue }
+    color = @color(at)
+    if color == 0xffffff {
+      expect not rows.any(((top, bottom, _)) => top + 0.01 < at.y < bottom - 0.01)
+    } else {
+      expect rows.any(
+        ((top, bottom, rqd)) => top - 0.51 < at.y < bottom + 1.01 and color_of_rqd(rqd) == color
+      )
+    }
+  }
+
+  for (top, bottom, rqd) in rows {
+    middle = vec2(collar.x, (top + bottom) / 2)
+    if @is_under_fault_or_name(middle) { continue }
+    expect [middle, middle + vec2(0, 1)].any(at => any poorer in 0..=rqd {
+      color_of_rqd(poorer) == @color(at)
+    })
+  }
+}
+
+pub fn Inspection.check_all(self) {
+  @check_ground()
+  @check_faults()
+  @check_surface()
+  for hole in @site().boreholes { @check_column(hole) }
 }
