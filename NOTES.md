@@ -42,6 +42,9 @@
   two faults with one name, a borehole with no formations, a chainage beyond 1,000 km, and an
   elevation or a depth beyond 100 km.
 - The section is stretched to fill the picture, and the legend gives the exaggeration.
+- A bed that is thinner than a pixel still has its contacts drawn, though they merge into one line.
+  That line may break up where the bed has thinned to less than a millimetre.
+- The edge of unknown ground isn't a contact, and has no line.
 - In a borehole's column every run gets at least one pixel, and the poorer run wins a shared pixel.
 - Lettering is in Latin capitals without accents. A character that it lacks is drawn as a box.
 - The picture is replaced whole or not at all, and never overwrites the site file.

@@ -70,6 +70,10 @@ fn Column.beds_to_match(self) -> List<Bed> {
   @beds.map(bed => Bed { formation: bed.formation, elevation: @collar - bed.span.middle() })
 }
 
+fn Column.edges(self) -> List<Int> {
+  @beds.flat_map(bed => [Int(bed.span.top), Int(bed.span.bottom)])
+}
+
 // The top of the first bed and the bottom of the last are just where the column ends, at the
 // ground, a fault or the end of the hole. Every other boundary is a contact.
 fn Column.has_contact_above(self, beds: Beds) -> Bool { beds.first > 0 }
@@ -191,6 +195,12 @@ fn Correlation.from_left(self, depth: Int) -> Int {
 
 fn Correlation.from_right(self, depth: Int) -> Int {
   @bedding_at(@right.chainage, @right.collar - depth).tie.left
+}
+
+// The lines along the bedding through the top and the bottom of each bed that either hole logged.
+pub fn Correlation.bed_edges(self) -> List<Tie> {
+  @left.edges().map(depth => Tie { left: depth, right: @from_left(depth) })
+    + @right.edges().map(depth => Tie { left: @from_right(depth), right: depth })
 }
 
 // A line along the bedding, and whether its bed thins to nothing at either hole.

@@ -15,6 +15,7 @@ pub fn draw(section: Section, sheet: Sheet) -> Canvas {
   })
 
   linework.draw_contacts(edit canvas, section, sheet)
+  linework.trace_bed_edges(edit canvas, section, sheet)
   linework.draw_surface(edit canvas, site, sheet)
   linework.draw_boreholes(edit canvas, site, sheet)
   linework.draw_faults(edit canvas, site, sheet)

@@ -74,6 +74,17 @@ test "the surface and a contact are drawn as lines" {
   expect not picture.row(49, 75, 26).has("1c1c1c")
 }
 
+test "a seam that is thinner than a pixel still has its line" {
+  log = "formation 0 40 Granite\nformation 40 40.03 Clay\nformation 40.03 100 Granite\n"
+  picture = Picture("borehole A 0 100\n{log}borehole B 100 100\n{log}")
+  at = picture.sheet.position_of(Point {
+    chainage: each(10_000, 30_000, 90_000),
+    elevation: 59_985,
+  })
+
+  expect picture.pixel(at.x.to_int_clamped(0, 1599), at.y.to_int_clamped(0, 999)) == "1c1c1c"
+}
+
 test "a fault is drawn through the ground, with each side in its own hole's class" {
   picture = Picture(graded + "fault F 50 80 55 75")
   expect picture.color(40, 90) == "76107e" and picture.color(75, 55) == "76107e"
@@ -101,6 +112,26 @@ test "a borehole doesn't hide a fault that runs down it" {
   expect Picture(graded + "fault F 0 0 0 1").color(0, 70) == "76107e"
 }
 
+test "the longest and the shortest sections can be drawn" {
+  logged = site_file.parse(
+    each(
+      """
+        fault F -1000000 -100000 1000000 -99999
+        borehole A -1000000 100000
+        formation 0 1 Till
+        formation 1 2 Shale
+        formation 2 99999 Tuff
+        formation 99999 100000 Shale
+        borehole B 1000000 -100000
+        formation 0 99998 Till
+        formation 99998 100000 Shale
+        """,
+      "borehole A 0 0\nformation 0 0.001 Till\nborehole B 0.001 0\nformation 0 0.001 Tuff",
+    )
+  )
+  expect draw(Section(logged), Sheet(logged, 800, 500)).width == 800
+}
+
 fn inspect(logged: Site, width: Int, height: Int) -> Inspection {
   layout = Sheet(logged, width, height)
   model = Section(logged)
@@ -118,7 +149,8 @@ test "pictures of broken ground show their sites" {
 test "pictures of layered ground show their sites" {
   set_time_limit(120s)
   seed = each(0..8)
-  _ = inspect(samples.layered(u64(seed)), 800 + seed * 211 % 500, 500 + seed * 83 % 300)
+  picture = inspect(samples.layered(u64(seed)), 800 + seed * 211 % 500, 500 + seed * 83 % 300)
+  picture.check_straight_contacts()
 }
 
 test "very wide, very tall and large pictures show their sites" {

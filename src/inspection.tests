@@ -1,5 +1,6 @@
 // Reads a saved picture back, and compares it with its site. Positions are worked out here from the
 // logs and the plot's rectangle, and not by the sheet's own functions.
+import random
 import shading { Rgb, Vec2, srgb, vec2 }
 import ./canvas { Canvas, center_of }
 import ./labels
@@ -104,32 +105,40 @@ fn Inspection.is_near_hole(self, at: Vec2) -> Bool {
   })
 }
 
-// Looks for two formations on a small square around the position. The steps get finer, down to a
-// millimetre, so that it finds any seam that passes through.
+// Looks for two formations in a small square around the position: on a grid, and then along the
+// edges of each bed, since a seam may be too thin for any grid.
 fn Inspection.is_near_contact(self, at: Vec2) -> Bool {
   reach = vec2(@sheet.unit + 1.5, @sheet.unit + 1.5)
   from = @point(at - reach)
   to = @point(at + reach)
-  width = to.chainage - from.chainage
-  height = from.elevation - to.elevation
-  var first: Formation? = none, steps = 1
-  while steps <= 4 * max(width, height) {
+  var found = Set<Formation>()
+  for steps in [1, 16] {
     for i in 0..=steps {
-      chainage = from.chainage + width * i / steps
-      elevation = to.elevation + height * i / steps
-      for point in [
-        Point { ..from, chainage },
-        Point { ..to, chainage },
-        Point { ..from, elevation },
-        Point { ..to, elevation },
-      ] {
-        found = @formation(point) else continue
-        if first is some(other) and other != found { return true }
-        first = found
+      for j in 0..=steps {
+        chainage = from.chainage + (to.chainage - from.chainage) * i / steps
+        elevation = from.elevation + (to.elevation - from.elevation) * j / steps
+        found.add(@formation(Point { chainage, elevation }) else continue)
+        if found.size > 1 { return true }
       }
     }
+  }
 
-    steps *= 4
+  holes = @site().boreholes
+  for panel in 0..holes.size - 1 {
+    left = holes[panel]
+    right = holes[panel + 1]
+    lines = @section.bed_edges(panel)
+    for chainage in max(from.chainage, left.chainage)..=min(to.chainage, right.chainage) {
+      for line in lines {
+        rise = (right.collar - line.right - left.collar + line.left) * (chainage - left.chainage)
+        elevation = left.collar - line.left + rise.floor_div(right.chainage - left.chainage)
+        if not (to.elevation <= elevation <= from.elevation) { continue }
+        for shift in -1..=1 {
+          found.add(@formation(Point { chainage, elevation: elevation + shift }) else continue)
+          if found.size > 1 { return true }
+        }
+      }
+    }
   }
 
   false
@@ -159,22 +168,29 @@ fn is_fill_for(ground: Ground, color: u32) -> Bool {
   }
 }
 
-// Looks at about 60,000 pixels, in rows and columns that differ from one size to the next.
+// A pixel's center may be at exactly half a millimetre, and then the drawing may round either way.
+fn Inspection.is_rounded_back(self, point: Point, color: u32) -> Bool {
+  [(1, 0), (0, 1), (1, 1)].any(((left, up)) => {
+    other = Point { chainage: point.chainage - left, elevation: point.elevation + up }
+    is_fill_for(@section.ground_at(other), color)
+  })
+}
+
+const pixels_checked = 60_000
+
+// The pixels are chosen at random, since a regular pattern could line up with the hatching.
 fn Inspection.check_ground(self) {
   plot = @sheet.plot
   width = whole(F64(plot.right - plot.left))
-  area = width * whole(F64(plot.bottom - plot.top))
-  var seen = 0, excused = 0, hatched = 0, on_hatch_lines = 0
-  var step = area / 60_000
-  while step.gcd(width) > 1 { step += 1 }
-  for i in 0..area by step {
-    at = vec2(plot.left, plot.top) + center_of(i % width, i / width)
+  height = whole(F64(plot.bottom - plot.top))
+  var rng = random.new(1), excused = 0, hatched = 0, on_hatch_lines = 0
+  for _ in 0..pixels_checked {
+    at = vec2(plot.left, plot.top) + center_of(rng.below(width), rng.below(height))
     point = @point(at)
     ground = @section.ground_at(point)
     color = @color(at)
-    seen += 1
     if not is_fill_for(ground, color) {
-      if not (@is_covered(at) or @is_near_contact(at)) {
+      if not (@is_covered(at) or @is_near_contact(at) or @is_rounded_back(point, color)) {
         panic("the pixel at {at.x}, {at.y} is {Int(color).hex(6)}, but {point} is {ground}")
       }
 
@@ -186,7 +202,7 @@ fn Inspection.check_ground(self) {
   }
 
   // Lines and names leave most of the ground showing, and hatching is neither blank nor solid.
-  expect excused < seen / 6
+  expect excused < pixels_checked / 6
   if hatched > 1000 { expect hatched / 20 < on_hatch_lines < hatched / 3 }
 }
 
@@ -277,8 +293,75 @@ fn Inspection.check_column(self, hole: Borehole) {
   }
 }
 
+fn Inspection.expect_contact(self, at: Vec2) {
+  if @shows(at, 0x1c1c1c) or @is_under_fault_or_name(at) { return }
+  if @is_near_hole(at) or @is_near_surface(at, margin: 1) { return }
+  panic("no contact is drawn at {at.x}, {at.y}")
+}
+
+// Goes down and across the plot in 20 places each, and expects a line wherever the formation
+// changes.
+fn Inspection.check_contacts(self) {
+  plot = @sheet.plot
+  for i in 0..20 {
+    x = shading.mix(plot.left, plot.right, (F32(i) + 0.5) / 20)
+    y = shading.mix(plot.top, plot.bottom, (F32(i) + 0.5) / 20)
+    for path in [
+      along(vec2(x, plot.top), vec2(x, plot.bottom)),
+      along(vec2(plot.left, y), vec2(plot.right, y)),
+    ] {
+      found = path.map(at => @formation(@point(at)))
+      for j in 1..path.size {
+        if found[j - 1] == found[j] { continue }
+        contact = @contact_between(@point(path[j - 1]), @point(path[j])) else continue
+        @expect_contact(@position(contact))
+      }
+    }
+  }
+}
+
+// Narrows down to where the formation changes. That's no contact if unknown ground is in between.
+fn Inspection.contact_between(self, from: Point, to: Point) -> Point? {
+  _ = try @formation(to)
+  first = try @formation(from)
+  middle = Point {
+    chainage: (from.chainage + to.chainage) / 2,
+    elevation: (from.elevation + to.elevation) / 2,
+  }
+
+  if middle == from or middle == to {
+    return if @is_sliver(from) or @is_sliver(to) { none } else { middle }
+  }
+
+  if @formation(middle) == first {
+    @contact_between(middle, to)
+  } else {
+    @contact_between(from, middle)
+  }
+}
+
+// Lengths are whole millimetres, so a bed that has thinned to less than one is only there in spots.
+fn Inspection.is_sliver(self, point: Point) -> Bool {
+  [-1, 1].all(
+    shift => @formation(Point { ..point, elevation: point.elevation + shift }) != @formation(point)
+  )
+}
+
+// For a layered site. Each logged contact shows all the way to the next hole, however thin its bed.
+pub fn Inspection.check_straight_contacts(self) {
+  holes = @site().boreholes
+  for i in 1..holes.size {
+    for bed in 1..holes[i].intervals.size {
+      from = @position(holes[i - 1].point_at(holes[i - 1].intervals[bed].span.top))
+      to = @position(holes[i].point_at(holes[i].intervals[bed].span.top))
+      for at in along(from, to) { @expect_contact(at) }
+    }
+  }
+}
+
 pub fn Inspection.check_all(self) {
   @check_ground()
+  @check_contacts()
   @check_faults()
   @check_surface()
   for hole in @site().boreholes { @check_column(hole) }

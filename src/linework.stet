@@ -1,7 +1,8 @@
 // Draws the lines over the colored ground: contacts, the surface, faults and boreholes.
-import shading { Vec2 }
+import shading { Vec2, vec2 }
 import ./blocks
 import ./canvas { Canvas, Rectangle, center_of }
+import ./correlation { blend }
 import ./palette { Line }
 import ./rock_class { classify }
 import ./section { Ground, Section }
@@ -30,13 +31,57 @@ pub fn draw_contacts(edit canvas: Canvas, section: Section, sheet: Sheet) {
       ] {
         if other is some(some(beside)) and beside != formation {
           dot = edge_of(section, sheet, formation, center_of(x, y), neighbor)
-          canvas.stroke(dot, dot, Line.contact.width * sheet.unit, Line.contact.color)
+          draw_dot(edit canvas, sheet, dot)
         }
       }
     }
 
     above = row
   }
+}
+
+// A bed that is thinner than a pixel can pass between the pixels that draw_contacts compares. So
+// this follows the edges of every logged bed, and compares points that are a millimetre apart.
+pub fn trace_bed_edges(edit canvas: Canvas, section: Section, sheet: Sheet) {
+  holes = section.cores.site.boreholes
+  for panel in 0..holes.size - 1 {
+    left = holes[panel]
+    right = holes[panel + 1]
+    width = right.chainage - left.chainage
+    for line in section.bed_edges(panel) {
+      start = left.collar - line.left
+      end = right.collar - line.right
+      pixels = vec2(
+        sheet.x_of(right.chainage) - sheet.x_of(left.chainage),
+        sheet.y_of(end) - sheet.y_of(start),
+      )
+      steps = pixels.length().to_int() else panic("it's finite")
+      for step in 1..steps {
+        along = width * step / steps
+        elevation = blend(start, end, along, width).floor_div(width)
+        if not (sheet.lowest < elevation < sheet.highest) { continue }
+        point = Point { chainage: left.chainage + along, elevation }
+        if contact_beside(section, sheet, point) is some(dot) { draw_dot(edit canvas, sheet, dot) }
+      }
+    }
+  }
+}
+
+// An edge is rounded to the millimetre, so its contact may be just over the point or just under.
+fn contact_beside(section: Section, sheet: Sheet, point: Point) -> Vec2? {
+  :known(formation, _) = section.ground_at(point) else return none
+  for shift in [1, -1] {
+    next = Point { ..point, elevation: point.elevation + shift }
+    if section.ground_at(next) is :known(other, _) and other != formation {
+      return sheet.position_of(point).mix(sheet.position_of(next), 0.5)
+    }
+  }
+
+  none
+}
+
+fn draw_dot(edit canvas: Canvas, sheet: Sheet, at: Vec2) {
+  canvas.stroke(at, at, Line.contact.width * sheet.unit, Line.contact.color)
 }
 
 // Finds where a formation ends, to a sixteenth of the way from `inside` to `outside`.

@@ -3,7 +3,7 @@ part proofs/section
 
 import ./blocks { Block, is_inside, is_stretch, side_at }
 import ./cores { Cores, is_valid_source }
-import ./correlation { Column, Correlation, Placement, blend }
+import ./correlation { Column, Correlation, Placement, Tie, blend }
 import ./rock_class { Rqd }
 import ./site { Borehole, Boreholes, Depth, Fault, Formation, Point, Run, Site, is_logged }
 import ./weighting { Neighbor, Source }
@@ -62,6 +62,13 @@ fn correlate(faults: [Fault], left: Borehole, right: Borehole) -> Map<Block, Cor
       Correlation(Column(left, in_left.get(block)), Column(right, in_right.get(block))),
     ),
   )
+}
+
+// Lines across the panel along which there may be a contact. One may run on past its own block.
+pub fn Section.bed_edges(self, panel: Size) -> Set<Tie> {
+  var lines = Set<Tie>()
+  for _, correlation in @panels[panel] { lines.extend(correlation.bed_edges()) }
+  lines
 }
 
 // The position of the borehole on the left of the panel that has this chainage.
