@@ -1,6 +1,7 @@
 import shading
 import ./inspection { Inspection }
 import ./samples
+import ./scales
 import ./site { Point, Site }
 import ./site_file
 
@@ -137,6 +138,8 @@ fn inspect(logged: Site, width: Int, height: Int) -> Inspection {
   model = Section(logged)
   picture = Inspection(model, layout, draw(model, layout).to_ppm())
   picture.check_all()
+  scales.check_scales(picture)
+  scales.check_legend(picture)
   picture
 }
 

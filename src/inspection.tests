@@ -12,10 +12,10 @@ import ./site { Borehole, Fault, Formation, Point, Site }
 // `names` is a black picture with only the names on it, since those may cover anything.
 pub type Inspection {
   section: Section,
-  sheet: Sheet,
+  pub readonly sheet: Sheet,
   pixels: List<u8>,
   names: List<u8>,
-  top_left: Point,
+  pub readonly top_left: Point,
   bottom_right: Point,
 }
 
@@ -44,11 +44,11 @@ fn Inspection.read(self, pixels: [u8], at: Vec2) -> u32 {
   (u32(pixels[start]) << 16) | (u32(pixels[start + 1]) << 8) | u32(pixels[start + 2])
 }
 
-fn Inspection.color(self, at: Vec2) -> u32 { @read(@pixels, at) }
+pub fn Inspection.color(self, at: Vec2) -> u32 { @read(@pixels, at) }
 
-fn whole(number: F64) -> Int { number.round().to_int() else panic("it's finite") }
+pub fn whole(number: F64) -> Int { number.round().to_int() else panic("it's finite") }
 
-fn Inspection.position(self, point: Point) -> Vec2 {
+pub fn Inspection.position(self, point: Point) -> Vec2 {
   plot = @sheet.plot
   across =
     F64(point.chainage - @top_left.chainage) / F64(@bottom_right.chainage - @top_left.chainage)
@@ -60,7 +60,7 @@ fn Inspection.position(self, point: Point) -> Vec2 {
   )
 }
 
-fn Inspection.point(self, at: Vec2) -> Point {
+pub fn Inspection.point(self, at: Vec2) -> Point {
   plot = @sheet.plot
   across = F64(at.x - plot.left) / F64(plot.right - plot.left)
   down = F64(at.y - plot.top) / F64(plot.bottom - plot.top)
