@@ -87,7 +87,11 @@ pub fn metres_text(millimetres: Int) -> Text {
 
 pub fn Span.text(self) -> Text { "{metres_text(@top)} to {metres_text(@bottom)} m" }
 
-pub fn Span.middle(self) -> Depth { (@top + @bottom) / 2 }
+pub fn Span.middle(self) -> Depth {
+  claim 0 <= (@bottom - result) - (result - @top) <= 1
+
+  (@top + @bottom) / 2
+}
 
 pub fn Span.overlaps(self, other: Span) -> Bool { @top < other.bottom and other.top < @bottom }
 
@@ -95,6 +99,11 @@ pub fn Site.formation_name(self, formation: Formation) -> Str { @formation_names
 
 // The depth at which the hole's logs end.
 pub fn Borehole.depth(self) -> Depth {
+  spec bottoms =
+    @intervals.map(interval => interval.span.bottom) + @runs.map(run => run.span.bottom)
+  claim every bottom in bottoms { bottom <= result }
+  claim bottoms.has(result) or (bottoms.is_empty() and result == 0)
+
   max(@intervals.last()?.span.bottom else 0, @runs.last()?.span.bottom else 0)
 }
 

@@ -138,6 +138,10 @@ fn joined(intervals: Intervals) -> Intervals {
     is_logged(result, depth, formation) == is_logged(intervals, depth, formation)
   }
 
+  claim every i in 1..result.size {
+    result[i - 1].formation != result[i].formation or result[i - 1].span.bottom < result[i].span.top
+  }
+
   var whole = List<Interval>()
   for at, next in intervals {
     invariant every i in 1..whole.size { whole[i - 1].span.bottom <= whole[i].span.top }

@@ -106,7 +106,18 @@ fn scaled(sources: [Source], factor: i128) -> List<Source> {
     if are_nearest(sources, hole.runs, hole.depth) { are_nearest(result, hole.runs, hole.depth) }
   }
 
-  sources.map(source => Source { ..source, weight: source.weight * factor })
+  heavier = sources.map(source => Source { ..source, weight: source.weight * factor })
+
+  // Scaling two weights alike keeps their balance. Saying so keeps the proof quick.
+  prove if sources.size == 2 {
+    every up: Int, down: Int {
+      if sources[0].weight * up == sources[1].weight * down {
+        heavier[0].weight * up == heavier[1].weight * down
+      }
+    }
+  }
+
+  heavier
 }
 
 // This rounds down, so that rounding never puts rock in a better class.
