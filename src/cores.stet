@@ -55,6 +55,8 @@ pub proof fn no_core_is_across_a_fault(
   spec inside = offset(fault, hole.point_at(depth))
   prove offset(fault, hole.point_at(run.span.top)) == inside + across * (depth - run.span.top)
   prove offset(fault, hole.point_at(run.span.bottom)) == inside - across * (run.span.bottom - depth)
+
+  // The offset changes steadily down the run, so its inside is on the side that its ends are.
   prove if offset(fault, point) > 0 { inside > 0 } else { inside < 0 }
 }
 
@@ -78,7 +80,7 @@ pub proof fn core_with_no_fault_in_the_way_is_valid(
 
   prove every fault in faults { is_on_same_side(fault, top, bottom, point) } by {
     blocks.offsets_tell_the_sides(fault, top, point)
-    blocks.offsets_tell_the_sides(fault, bottom, point)
+    blocks.offsets_tell_the_sides(fault, bottom, point)  // Both ends are on the point's side.
   }
 }
 

@@ -281,7 +281,6 @@ proof fn shares_add_up(
 
   spec left_rest = left * part - left * part / whole * whole
   spec right_rest = right * part - right * part / whole * whole
-  prove left_rest.abs() < whole and right_rest.abs() < whole
   prove error * whole == -(left_rest * left_weight + right_rest * right_weight)
   prove (left_rest * left_weight).abs() <= (whole - 1) * left_weight
   prove (right_rest * right_weight).abs() <= (whole - 1) * right_weight

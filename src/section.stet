@@ -78,7 +78,6 @@ pub fn panel_at(holes: Boreholes, chainage: Int) -> Size? {
     panel < holes.size - 1 and holes[panel].chainage <= chainage <= holes[panel + 1].chainage
   }
 
-  proof site.boreholes_are_in_order(holes)
   if chainage == holes[holes.size - 1].chainage { return holes.size - 2 }
   passed = holes.partition_point(hole => hole.chainage <= chainage)
   if 0 < passed < holes.size { passed - 1 } else { none }

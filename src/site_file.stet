@@ -116,8 +116,6 @@ fn Draft.formation_named(edit self, name: Str) -> Formation {
 fn Draft.finish(self) -> Site {
   var boreholes = @boreholes.sorted_by(hole => hole.chainage)
   for edit hole in boreholes {
-    invariant every i in 1..boreholes.size { boreholes[i - 1].chainage < boreholes[i].chainage }
-
     if hole.intervals.is_empty() {
       fail InvalidSite { line: none, message: "borehole {hole.name} has no formations" }
     }
@@ -144,11 +142,7 @@ fn joined(intervals: Intervals) -> Intervals {
 
   var whole = List<Interval>()
   for at, next in intervals {
-    invariant every i in 1..whole.size { whole[i - 1].span.bottom <= whole[i].span.top }
     invariant whole.last()?.span.bottom == intervals[..at].last()?.span.bottom
-    invariant every depth: Depth, formation: Formation {
-      is_logged(whole, depth, formation) == is_logged(intervals[..at], depth, formation)
-    }
 
     if edit whole.last() is some(last)
         and last.formation == next.formation

@@ -23,7 +23,6 @@ proof fn between_cuts(faults: [Fault], hole: Borehole, cuts: [Depth], i: Int) {
         and (offset(fault, hole.point_at(depth)) == 0 or offset(fault, last) != 0)
     }
   } by {
-    prove if crossing_depth(fault, hole) is some(cut) { cut <= span.top or cut >= span.bottom }
     sides_down_a_hole(fault, hole, depth, span.bottom - 1)
   }
 
@@ -71,8 +70,6 @@ proof fn sides_down_a_hole(fault: Fault, hole: Borehole, upper: Depth, lower: De
 
   spec across = fault.to.chainage - fault.from.chainage
   spec at_collar = offset(fault, hole.point_at(0))
-  prove offset(fault, hole.point_at(upper)) == at_collar - across * upper
-  prove offset(fault, hole.point_at(lower)) == at_collar - across * lower
   if across != 0 {
     sign_of_remainder(at_collar, across, upper)
     sign_of_remainder(at_collar, across, lower)

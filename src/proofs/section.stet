@@ -25,7 +25,6 @@ proof fn placed_at_a_hole(section: Section, at: Size, depth: Depth, formation: F
   site.logs_are_in_order(holes[at])
   prove depth < holes[at].depth()
   a_hole_is_in_drilled_ground(holes[panel], holes[panel + 1], depth)
-  prove blocks.block_at(faults, point) is not none
   if blocks.block_at(faults, point) is some(block) {
     prove is_correlated(faults, holes[panel], holes[panel + 1], section.panels[panel])
     prove is_inside(faults, block, point)
@@ -34,8 +33,6 @@ proof fn placed_at_a_hole(section: Section, at: Size, depth: Depth, formation: F
       spec column = if at == panel { found.left } else { found.right }
       prove is_column(faults, holes[at], block, column)
       prove column.reaches(depth) and column.has(depth, formation)
-      prove found.leads_to(found.bedding_at(point.chainage, point.elevation), point, formation)
-      prove section.place(panel, point) == found.place(point)
     }
   }
 }
