@@ -33,6 +33,8 @@
 - Where two holes disagree and no contact can be tied, each one's formation reaches halfway.
 - A gap in a formation log is unknown ground, and a run in it is left out with a warning.
 - An interpolated RQD is rounded down, so rounding never improves its class.
+- A point that is exactly on a fault has no side, so it's unknown, even at a borehole. The fault's
+  line covers it.
 - A run that only touches a fault with one end is valid on its own side.
 - Formation names that differ only in case or spacing are one formation. Two intervals of one
   formation that touch are one interval.

@@ -52,21 +52,44 @@ shows in its borehole's column. NOTES.md has the finer rules, and some open ques
 ## What's proved, and what's only tested
 
 Proved, for every site and point:
-- Each RQD from 0 to 100 is in exactly one band and gets that band's class. A higher RQD never gets
-  a poorer class.
-- A point's RQD is a weighted mean of logged runs that are all valid for it.
-- That RQD lies between the smallest and the largest of those runs.
-- A point that has a formation goes without an RQD only if neither neighboring borehole has a valid
-  run for it.
-- Ground is given a class if it has an RQD, and is marked for hatching if it hasn't.
+- **Classes.** Each RQD from 0 to 100 is in exactly one band and gets that band's class. A higher
+  RQD never gets a poorer class. Ground is given a class if it has an RQD, and is marked for
+  hatching if it hasn't.
+- **Sources.** A point's RQD is a weighted mean, rounded down, of logged runs that are all valid for
+  it. It lies between the smallest and the largest of them. A point that has a formation goes
+  without an RQD only if neither neighboring borehole has a valid run for it.
+- **Faults.** The straight path from a point to any millimetre inside a run that is valid for it
+  touches no fault. A run within the point's formation is valid if no fault is on the path to either
+  of its ends.
+- **Weights.** In each hole, the runs are the valid ones whose middles are nearest above and below
+  the depth at which the point's bedding reaches that hole. They're weighted linearly by depth, and
+  the two holes linearly by distance.
+- **Extent.** A point is left blank just if it's above the surface or past the outer holes. Ground
+  below the line from the end of one hole to the end of the next is unknown.
+- **Formations.** A point's formation was logged by a neighboring hole, on the point's side of every
+  fault. It's the one at the nearer hole that the point's bedding reaches within that block, and
+  that bedding passes within a millimetre of the point. A point that is above the ends of the holes,
+  and not on a fault, lacks a formation only if the bedding reaches neither log, or reaches a gap.
+  It doesn't reach a hole at which its bed pinches out.
+- **At a borehole.** The section has the logged formation at every depth that isn't exactly on a
+  fault. At the middle of a run that is valid there, it has that run's RQD.
+- **Order.** The reader gives boreholes in order of chainage, and intervals and runs in order of
+  depth with no overlaps. The types require that of any other code too, and check it at run time.
+- **Saving.** No picture is saved unless the reader accepted the site file.
+
+The proofs stop at the slope of the bedding, at the text of the site file and at the pixels. They
+cover calls that finish: outside the reader, overflow and indexes are checked at run time, where
+the compiler hasn't ruled them out.
 
 Only tested:
-- Which formation a point is in, and which ground is left with none. The proofs take that as given.
-- The formula for which side of a fault a point is on, which the proofs share with the code. A test
-  with its own geometry changes every run that a point may not use, and checks that the point stays
-  the same.
-- Which of the valid runs are chosen, their weights, and that the section agrees with each log at
-  its borehole.
-- Reading the site file, and turning the results into pixels, lines and lettering.
-
-Overflow and indexes are checked at run time, where the compiler hasn't ruled them out.
+- Which beds are tied to which, that ties never cross, and where a bed pinches out. That sets the
+  bedding, and so where contacts run between the holes and which ground the bedding leaves unknown.
+  Where the holes have the same beds, made-up sites are compared with straight lines.
+- That the site has what its file says, and which files are refused.
+- The picture. 27 made-up sites are drawn, at sizes from 800 by 500 to 8000 by 500 and 800 by 8000.
+  In each, 60,000 pixels are compared with their points' classes or hatching. The faults, the
+  surface, the columns, the scales and the legend's classes are read back too. Contacts are followed
+  all the way in the 8 layered sites, and are checked along 40 lines across every picture. What is
+  under a name isn't checked, and the shapes of the letters are taken as given.
+- That a crash or a failing disk leaves the old picture or the whole new one, and that the site file
+  is never overwritten.
