@@ -201,3 +201,24 @@ test "where two holes have the same beds, straight contacts divide them to the m
     }
   }
 }
+
+test "a thin bed in one hole doesn't tilt a contact that both holes logged at one level" {
+  logs = """
+    borehole A 0 100
+    formation 0 10 Sandstone
+    formation 10 45 Shale
+    formation 45 46 Sandstone
+    formation 46 100 Shale
+    run 0 10 95
+    run 10 45 10
+    run 45 46 95
+    run 46 100 10
+    borehole B 100 100
+    formation 0 10 Sandstone
+    formation 10 100 Shale
+    run 0 10 95
+    run 10 100 10
+    """
+  expect seen(logs, 50, 75) == "Shale 10"
+  expect seen(logs, 50, 95) == "Sandstone 95"
+}
