@@ -126,3 +126,36 @@ test "ties never cross in any block of a faulted site" (seed: u64) {
     }
   }
 }
+
+type Metres = Int where 1 <= it <= 9
+
+// A bed that both holes met at one level. One of them may have met another rock inside it.
+data Layer { rock: Letter, upper: Metres, lens: (Letter, Metres)?, lower: Metres }
+
+test "level beds stay level, whatever lenses one hole met and however much deeper either went" (
+  layers: List<Layer>,
+  deeper: Metres,
+) {
+  var plain = "", lensed = "", last = ""
+  for layer in layers {
+    if layer.rock.name[..1] == last { continue }
+    last = layer.rock.name[..1]
+    (other, thickness) = layer.lens else (layer.rock, 1)
+    plain += last.repeat(layer.upper + thickness + layer.lower)
+    lensed += last.repeat(layer.upper)
+      + other.name[..1].repeat(thickness)
+      + last.repeat(layer.lower)
+  }
+
+  more = last.repeat(deeper * deeper)
+  for beds in [
+    between(lensed + more, plain),
+    between(lensed, plain + more),
+    between(plain + more, lensed),
+    between(plain, lensed + more),
+  ] {
+    for row, letter in beds.log_at(50, plain.size).bytes {
+      expect letter == plain[row] or letter == lensed[row]
+    }
+  }
+}
