@@ -25,8 +25,8 @@
 - A point draws only on the borehole on each side of it. A fault block that neither enters is unknown.
 - Ground below the line from the end of one hole to the end of the next is unknown, and so is ground
   whose bedding reaches neither hole's log within its block.
-- Beds are matched by name, in order, as many as can be and then as flat as can be. If a sequence
-  repeats, give its beds different names to say which is which.
+- Beds are matched by name, in order, as many as can be and then with their contacts as flat as can
+  be. If a sequence repeats, give its beds different names to say which is which.
 - A bed that only one hole met pinches out at the other. Below a shorter hole it carries on,
   parallel to the nearest contact.
 - Where only one of the two holes enters a block, its beds run level.

@@ -67,7 +67,11 @@ fn Column.formation_at(self, depth: Int) -> Formation? {
 }
 
 fn Column.beds_to_match(self) -> List<Bed> {
-  @beds.map(bed => Bed { formation: bed.formation, elevation: @collar - bed.span.middle() })
+  @beds.map(bed => Bed {
+    formation: bed.formation,
+    top: @collar - bed.span.top,
+    bottom: @collar - bed.span.bottom,
+  })
 }
 
 fn Column.edges(self) -> List<Int> {
