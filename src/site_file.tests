@@ -142,3 +142,10 @@ test "in any order, a line is refused just if it overlaps an earlier one, and th
     }
   }
 }
+
+test "a number in a formation's name isn't taken for a comment" {
+  expect problem_in(two_holes + "formation 20 30 Seam #1\nformation 30 40 Seam #2") == InvalidSite {
+    line: 6,
+    message: "#1 could be a comment or part of the name: put a space after the #, or drop the #",
+  }
+}
