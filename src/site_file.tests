@@ -149,3 +149,36 @@ test "a number in a formation's name isn't taken for a comment" {
     message: "#1 could be a comment or part of the name: put a space after the #, or drop the #",
   }
 }
+
+table Word | text: Str {
+  plain    | "Seam"
+  number   | "2"
+  numbered | "#2"
+  lettered | "#B"
+  dotted   | "#.5"
+  joined   | "No#2"
+}
+
+table Comment | text: Str {
+  absent      | ""
+  bare        | " #"
+  remark      | " # see box #4"
+  doubled     | " ## remark"
+}
+
+test "a name or a title is kept whole or refused, and is only refused for a word that begins with #" (
+  first: Word,
+  rest: List<Word>,
+  comment: Comment,
+  is_title: Bool,
+) {
+  words = ([first] + rest.first_items(3)).map(word => word.text)
+  name = words.join(" ")
+  text = two_holes + (if is_title { "title " } else { "formation 20 30 " }) + name + comment.text
+  parsed = parse(text) catch _ {
+    expect words.any(word => word.starts_with("#"))
+    return
+  }
+
+  expect name == if is_title { parsed.title } else { parsed.formation_names.last() }
+}
