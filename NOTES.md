@@ -40,6 +40,8 @@
   formation that touch are one interval.
 - Lines may come in any order, except that formations and runs belong to the borehole above them. A
   word that begins with # starts a comment. A borehole's or a fault's name is one word.
+- After a title or a formation's name, a comment's # needs a space after it. `Seam #2` is refused,
+  since it could be either. `Seam 2` and `Seam#2` are names.
 - These are refused: formations or runs that overlap, two boreholes with one name or one chainage,
   two faults with one name, a borehole with no formations, a chainage beyond 1,000 km, and an
   elevation or a depth beyond 100 km.

@@ -33,8 +33,7 @@ pub fn parse(text: Str) -> Site {
 }
 
 fn Draft.add_line(edit self, line: Str) {
-  all_words = line.words().list()
-  words = all_words[..all_words.find_where(word => word.starts_with("#")) else all_words.size]
+  words = words_before_comment(line)
   if words.is_empty() { return }
 
   match words[0] {
@@ -45,6 +44,21 @@ fn Draft.add_line(edit self, line: Str) {
     "fault" => @add_fault(words[1..])
     else => refuse("expected title, borehole, formation, run or fault, but found {words[0]}")
   }
+}
+
+fn words_before_comment(line: Str) -> List<Str> {
+  var words = line.words().list()
+  at = words.find_where(word => word.starts_with("#")) else return words
+
+  // These lines end in any number of words, so nothing else would show that some were lost.
+  if words[0] is "title" | "formation" and words[at].bytes.any(byte => byte != '#') {
+    refuse(
+      "{words[at]} could be a comment or part of the name: put a space after the #, or drop the #"
+    )
+  }
+
+  words.truncate(at)
+  words
 }
 
 fn Draft.set_title(edit self, words: [Str]) {

@@ -44,6 +44,10 @@ test "reads each kind of line, and sorts what is out of order" {
   }
 }
 
+test "where no name could be meant, a comment needs no space after its #" {
+  expect parse("#formation 0 1 Tuff\n" + two_holes.replace("70", "70 #box 4")) == parse(two_holes)
+}
+
 test "reads a file that was saved on Windows" {
   expect parse("\u{feff}" + two_holes.replace("\n", "\r\n")) == parse(two_holes)
 }
