@@ -186,3 +186,9 @@ test "a name or a title is kept whole or refused, and is only refused for a word
 
   expect name == if is_title { parsed.title } else { parsed.formation_names.last() }
 }
+
+test "names that differ only in their spaces are one formation" {
+  space = each("  ", "\t", "\u{a0}", "\u{a0} ", "\u{202f}", "\u{3000}")
+  logs = two_holes + "formation 20 30 Red sandstone\nformation 30 40 Red{space}sandstone{space}"
+  expect parse(logs).formation_names == ["Shale", "Red sandstone"]
+}
