@@ -81,7 +81,9 @@ fn Draft.add_borehole(edit self, words: [Str]) {
 fn Draft.add_interval(edit self, words: [Str]) {
   [top, bottom, _, ..] = words else refuse("expected: formation FROM TO NAME")
   span = parse_span(top, bottom)
-  formation = @formation_named(words[2..].join(" "))
+
+  // The line was split only at plain spaces, since a no-break one may be inside a number.
+  formation = @formation_named(unicode.words(words[2..].join(" ")).join(" "))
   edit hole = @boreholes.last() else refuse("a formation has to come after its borehole")
   if hole.intervals.first_where(other => other.span.overlaps(span)) is some(other) {
     refuse("this overlaps the formation from {other.span.text()}")
