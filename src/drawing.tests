@@ -109,6 +109,11 @@ test "a borehole's column shows a run that isn't interpolated, and one thinner t
   expect picture.color(0, 95) == "ffffff"
 }
 
+test "a borehole doesn't hide the poorer run of one that is right beside it" {
+  redrilled = "borehole C 100.05 90\nformation 0 35 Shale\nrun 30 35 95"
+  expect Picture(graded + "run 30 35 5\n" + redrilled).color(100, 57) == "d7302a"
+}
+
 test "a borehole doesn't hide a fault that runs down it" {
   expect Picture(graded + "fault F 0 0 0 1").color(0, 70) == "76107e"
 }
