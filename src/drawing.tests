@@ -161,6 +161,15 @@ test "pictures of layered ground show their sites" {
   picture.check_straight_contacts()
 }
 
+test "no run is hidden, however crowded the holes" {
+  set_time_limit(120s)
+  seed = each(0..12)
+  logged = samples.crowded(u64(seed))
+  layout = Sheet(logged, 800 + seed * 173 % 900, 500 + seed * 97 % 500)
+  model = Section(logged)
+  Inspection(model, layout, draw(model, layout).to_ppm()).check_no_run_is_hidden()
+}
+
 test "very wide, very tall and large pictures show their sites" {
   set_time_limit(300s)
   (seed, width, height) = each((101, 8000, 500), (102, 800, 8000), (103, 2801, 1753))

@@ -293,6 +293,22 @@ fn Inspection.check_column(self, hole: Borehole) {
   }
 }
 
+// Somewhere across its column, each run shows in its class or a poorer one. Only a name may hide it.
+pub fn Inspection.check_no_run_is_hidden(self) {
+  reach = vec2(7 * @sheet.unit, 0)
+  for hole in @site().boreholes {
+    for run in hole.runs {
+      middle = @position(hole.point_at(run.span.middle()))
+      row = along(middle - reach, middle + reach)
+      pixels = row + row.map(at => at + vec2(0, 1))
+      colors = Set.of(List.filled_by(run.rqd + 1, rqd => color_of_rqd(rqd)))
+      if not pixels.any(at => colors.has(@color(at)) or @read(@names, at) != 0) {
+        panic("{hole.name}, {run.span.text()} (RQD {run.rqd}) is hidden")
+      }
+    }
+  }
+}
+
 fn Inspection.expect_contact(self, at: Vec2) {
   if @shows(at, 0x1c1c1c) or @is_under_fault_or_name(at) { return }
   if @is_near_hole(at) or @is_near_surface(at, margin: 1) { return }

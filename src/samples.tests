@@ -10,6 +10,24 @@ pub fn layered(seed: u64) -> Site { make_site(seed, is_layered: true) }
 // Beds repeat, go missing and leave gaps, and there may be faults.
 pub fn broken(seed: u64) -> Site { make_site(seed, is_layered: false) }
 
+// Up to 40 holes, of which some are a few pixels apart or less. Only the top metre has a formation,
+// so a run can show nowhere but in its column.
+pub fn crowded(seed: u64) -> Site {
+  var rng = random.new(seed)
+  var text = "", chainage = 0
+  for i in 0..rng.between(3, 40) {
+    text += "borehole {i} {metres_text(chainage)} {rng.below(20)}\nformation 0 1 Till\n"
+    for top in 1000..rng.between(100_000, 400_000) by 1500 {
+      rqd = if rng.chance(0.1) { rng.below(101) } else { 100 }
+      if rng.chance(0.9) { text += "run {metres_text(top)} {metres_text(top + 1500)} {rqd}\n" }
+    }
+
+    chainage += rng.between(1, [500, 10_000, 200_000][rng.below(3)])
+  }
+
+  site_file.parse(text) catch e { panic("a sample is valid, but: {e.message}") }
+}
+
 // These are in millimetres. A hole is about `depth` deep, and `spacing` from the next.
 data Extent { chainage: Int, elevation: Int, spacing: Int, depth: Int }
 
