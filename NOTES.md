@@ -50,5 +50,6 @@
   That line may break up where the bed has thinned to less than a millimetre.
 - The edge of unknown ground isn't a contact, and has no line.
 - In a borehole's column every run gets at least one pixel, and the poorer run wins a shared pixel.
+  That goes for two holes as well, if they're so close that their columns overlap.
 - Lettering is in Latin capitals without accents. A character that it lacks is drawn as a box.
 - The picture is replaced whole or not at all, and never overwrites the site file.

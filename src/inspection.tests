@@ -293,7 +293,8 @@ fn Inspection.check_column(self, hole: Borehole) {
   }
 }
 
-// Somewhere across its column, each run shows in its class or a poorer one. Only a name may hide it.
+// Somewhere across its column, each run shows in its class or a poorer one. Only a name may hide
+// it.
 pub fn Inspection.check_no_run_is_hidden(self) {
   reach = vec2(7 * @sheet.unit, 0)
   for hole in @site().boreholes {

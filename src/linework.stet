@@ -4,10 +4,10 @@ import ./blocks
 import ./canvas { Canvas, Rectangle, center_of }
 import ./correlation { blend }
 import ./palette { Line }
-import ./rock_class { classify }
+import ./rock_class { Rqd, classify }
 import ./section { Ground, Section }
 import ./sheet { Sheet }
-import ./site { Fault, Formation, Point, Site }
+import ./site { Borehole, Fault, Formation, Point, Site }
 
 pub fn ground_under(section: Section, sheet: Sheet, at: Vec2) -> Ground {
   if sheet.point_at(at) is some(point) { section.ground_at(point) } else { :outside }
@@ -123,30 +123,36 @@ pub fn column_width(site: Site, sheet: Sheet) -> F32 {
   max(min(14 * sheet.unit, spacing / 4), 2)
 }
 
+fn column_of(site: Site, sheet: Sheet, hole: Borehole) -> Rectangle {
+  x = sheet.x_of(hole.chainage)
+  half_width = column_width(site, sheet) / 2
+  Rectangle {
+    left: x - half_width,
+    top: sheet.y_of(hole.collar),
+    right: x + half_width,
+    bottom: sheet.y_of(hole.collar - hole.depth()),
+  }
+}
+
 // Each borehole is a column that shows every run in its own class, as it was logged. That includes
 // the runs that nothing is interpolated from. It's blank where there was no run.
 pub fn draw_boreholes(edit canvas: Canvas, site: Site, sheet: Sheet) {
-  half_width = column_width(site, sheet) / 2
+  var runs = List<(Rectangle, Rqd)>()
   for hole in site.boreholes {
-    x = sheet.x_of(hole.chainage)
-    column = Rectangle {
-      left: x - half_width,
-      top: sheet.y_of(hole.collar),
-      right: x + half_width,
-      bottom: sheet.y_of(hole.collar - hole.depth()),
-    }
-
+    column = column_of(site, sheet, hole)
     canvas.fill(column, palette.paper)
     canvas.outline(column, sheet.unit, palette.ink)
-
-    // Every run gets at least a pixel, and the worst go on top, so a thin weak seam is never
-    // hidden.
-    for run in hole.runs.sorted_by(run => -run.rqd) {
+    for run in hole.runs {
       top = sheet.y_of(hole.collar - run.span.top).round()
       bottom = max(sheet.y_of(hole.collar - run.span.bottom), top + 1)
-      canvas.fill(Rectangle { ..column, top, bottom }, palette.color_of(classify(run.rqd)))
+      runs.push((Rectangle { ..column, top, bottom }, run.rqd))
     }
   }
+
+  // Every run gets at least a pixel, and the worst of all the holes' go on top. So a weak seam
+  // isn't hidden by the runs around it, or by a column that overlaps its own.
+  runs.sort_by(((_, rqd)) => -rqd)
+  for (box, rqd) in runs { canvas.fill(box, palette.color_of(classify(rqd))) }
 }
 
 // The part of a fault that is in the ground, as a piece for each panel that it passes through. It's

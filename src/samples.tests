@@ -19,7 +19,9 @@ pub fn crowded(seed: u64) -> Site {
     text += "borehole {i} {metres_text(chainage)} {rng.below(20)}\nformation 0 1 Till\n"
     for top in 1000..rng.between(100_000, 400_000) by 1500 {
       rqd = if rng.chance(0.1) { rng.below(101) } else { 100 }
-      if rng.chance(0.9) { text += "run {metres_text(top)} {metres_text(top + 1500)} {rqd}\n" }
+      if rng.chance(0.9) {
+        text += "run {metres_text(top)} {metres_text(top + 1500)} {rqd}\n"
+      }
     }
 
     chainage += rng.between(1, [500, 10_000, 200_000][rng.below(3)])
