@@ -114,6 +114,12 @@ test "a borehole doesn't hide the poorer run of one that is right beside it" {
   expect Picture(graded + "run 30 35 5\n" + redrilled).color(100, 57) == "d7302a"
 }
 
+test "a fault's line doesn't hide the run that crosses it" {
+  log = "formation 0 600 Granite\nrun 0 299 95\nrun 299 300.5 5\nrun 300.5 600 95\n"
+  holes = "borehole A 0 0\n{log}borehole B 650 0\n{log}borehole C 1300 0\n{log}"
+  expect Picture(holes + "fault F 650 -300 750 -310").row(640, -300, 20).has("d7302a")
+}
+
 test "a borehole doesn't hide a fault that runs down it" {
   expect Picture(graded + "fault F 0 0 0 1").color(0, 70) == "76107e"
 }
