@@ -167,7 +167,7 @@ test "pictures of layered ground show their sites" {
   picture.check_straight_contacts()
 }
 
-test "no run is hidden, however crowded the holes" {
+test "no run is hidden, however crowded the holes and the faults" {
   set_time_limit(120s)
   seed = each(0..12)
   logged = samples.crowded(u64(seed))

@@ -381,5 +381,6 @@ pub fn Inspection.check_all(self) {
   @check_contacts()
   @check_faults()
   @check_surface()
+  @check_no_run_is_hidden()
   for hole in @site().boreholes { @check_column(hole) }
 }

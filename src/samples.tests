@@ -10,7 +10,7 @@ pub fn layered(seed: u64) -> Site { make_site(seed, is_layered: true) }
 // Beds repeat, go missing and leave gaps, and there may be faults.
 pub fn broken(seed: u64) -> Site { make_site(seed, is_layered: false) }
 
-// Up to 40 holes, of which some are a few pixels apart or less. Only the top metre has a formation,
+// Up to 40 holes, of which some are a few pixels apart or less, and up to three faults. Only the top metre has a formation,
 // so a run can show nowhere but in its column.
 pub fn crowded(seed: u64) -> Site {
   var rng = random.new(seed)
@@ -25,6 +25,11 @@ pub fn crowded(seed: u64) -> Site {
     }
 
     chainage += rng.between(1, [500, 10_000, 200_000][rng.below(3)])
+  }
+
+  for i in 0..rng.below(4) {
+    at = metres_text(rng.below(chainage))
+    text += "fault F{i} {at} -{rng.between(1, 90)} -500 -{rng.between(1, 400)}\n"
   }
 
   site_file.parse(text) catch e { panic("a sample is valid, but: {e.message}") }
