@@ -51,5 +51,6 @@
 - The edge of unknown ground isn't a contact, and has no line.
 - In a borehole's column every run gets at least one pixel, and the poorer run wins a shared pixel.
   That goes for two holes as well, if they're so close that their columns overlap.
+- A fault's line passes behind the two sides of a column, so that the run that it crosses shows.
 - Lettering is in Latin capitals without accents. A character that it lacks is drawn as a box.
 - The picture is replaced whole or not at all, and never overwrites the site file.

@@ -37,15 +37,22 @@ pub fn Canvas.shade(edit self, box: Rectangle, color_at: fn(Vec2) -> Rgb) {
   @cover(box, at => color_at(at).opaque())
 }
 
-// A line with round ends and smooth edges.
-pub fn Canvas.stroke(edit self, from: Vec2, to: Vec2, width: F32, color: Rgb) {
+// A line with round ends and smooth edges. It leaves the boxes that it's `behind` as they are.
+pub fn Canvas.stroke(
+  edit self,
+  from: Vec2,
+  to: Vec2,
+  width: F32,
+  color: Rgb,
+  behind: [Rectangle] = [],
+) {
   reach = width / 2 + 0.5
   low = from.min(to) - shading.vec2(reach, reach)
   high = from.max(to) + shading.vec2(reach, reach)
-  @cover(
-    Rectangle { left: low.x, top: low.y, right: high.x, bottom: high.y },
-    at => color.with_alpha(saturate(reach - distance_to_segment(at, from, to))),
-  )
+  @cover(Rectangle { left: low.x, top: low.y, right: high.x, bottom: high.y }, at => {
+    alpha = saturate(reach - distance_to_segment(at, from, to))
+    color.with_alpha(if alpha == 0 or behind.any(box => box.contains(at)) { 0 } else { alpha })
+  })
 }
 
 // Draws a border just outside the box.
@@ -59,6 +66,10 @@ pub fn Canvas.outline(edit self, box: Rectangle, width: F32, color: Rgb) {
 
 pub fn Rectangle.grown(self, by: F32) -> Rectangle {
   Rectangle { left: @left - by, top: @top - by, right: @right + by, bottom: @bottom + by }
+}
+
+fn Rectangle.contains(self, at: Vec2) -> Bool {
+  @left <= at.x <= @right and @top <= at.y <= @bottom
 }
 
 pub fn Rectangle.overlaps(self, other: Rectangle) -> Bool {

@@ -33,6 +33,14 @@ test "an outline goes around its box" {
   expect canvas.sketch() == "#### #..# ####"
 }
 
+test "a stroke may pass behind a box" {
+  var canvas = Canvas(5, 1, white)
+  canvas.stroke(vec2(0, 0.5), vec2(5, 0.5), 1, black, behind: [
+    Rectangle { left: 1, top: 0, right: 3, bottom: 1 },
+  ])
+  expect canvas.sketch() == "#..##"
+}
+
 test "a stroke has smooth edges, and may be a dot" {
   var canvas = Canvas(5, 4, white)
   canvas.stroke(vec2(-9, 1), vec2(9, 1), 1, black)

@@ -227,6 +227,13 @@ fn Inspection.is_near_name(self, at: Vec2) -> Bool {
   [vec2(-1, -1), vec2(1, -1), vec2(-1, 1), vec2(1, 1)].any(shift => @read(@names, at + shift) != 0)
 }
 
+// A column is 14 units wide, and the outer fifth on each side is in front of the faults.
+fn Inspection.is_on_side_of_column(self, at: Vec2) -> Bool {
+  @is_near_hole(at) and @site().boreholes.any(hole => {
+    4.2 * @sheet.unit - 0.5 < (at.x - @position(hole.point_at(0)).x).abs() < 7 * @sheet.unit + 0.5
+  })
+}
+
 // Each fault shows all the way through the ground, and stops at the surface.
 fn Inspection.check_faults(self) {
   plot = @sheet.plot
@@ -239,7 +246,7 @@ fn Inspection.check_faults(self) {
       if not (plot.left <= at.x <= plot.right and plot.top <= at.y <= plot.bottom) { continue }
       if @is_near_name(at) { continue }
       if @section.ground_at(@point(at)) is not :outside {
-        expect @shows(at, 0x76107e)
+        expect @shows(at, 0x76107e) or @is_on_side_of_column(at)
       } else if not @is_near_surface(at, margin: @sheet.unit + 1) and not @is_near_hole(at) {
         expect @color(at) == 0xffffff
       }

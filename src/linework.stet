@@ -108,11 +108,14 @@ pub fn draw_surface(edit canvas: Canvas, site: Site, sheet: Sheet) {
   }
 }
 
+// A fault's line may be thicker than the run that it crosses, so it passes behind the sides of each
+// column. It's still in front of the middle, where it may run down the hole.
 pub fn draw_faults(edit canvas: Canvas, site: Site, sheet: Sheet) {
   width = Line.fault.width * sheet.unit
+  sides = site.boreholes.flat_map(hole => sides_of(column_of(site, sheet, hole)))
   for fault in site.faults {
     for (from, to) in visible_pieces(site, sheet, fault) {
-      canvas.stroke(from, to, width, Line.fault.color)
+      canvas.stroke(from, to, width, Line.fault.color, behind: sides)
     }
   }
 }
@@ -120,7 +123,7 @@ pub fn draw_faults(edit canvas: Canvas, site: Site, sheet: Sheet) {
 // Columns get narrower when there are many, so that they leave most of the ground showing.
 pub fn column_width(site: Site, sheet: Sheet) -> F32 {
   spacing = (sheet.plot.right - sheet.plot.left) / F32(site.boreholes.size - 1)
-  max(min(14 * sheet.unit, spacing / 4), 2)
+  max(min(14 * sheet.unit, spacing / 4), 3)
 }
 
 fn column_of(site: Site, sheet: Sheet, hole: Borehole) -> Rectangle {
@@ -132,6 +135,18 @@ fn column_of(site: Site, sheet: Sheet, hole: Borehole) -> Rectangle {
     right: x + half_width,
     bottom: sheet.y_of(hole.collar - hole.depth()),
   }
+}
+
+// Each side is a fifth of the column, in whole pixels. The last run may reach a pixel past the end.
+fn sides_of(column: Rectangle) -> List<Rectangle> {
+  width = ((column.right - column.left) / 5).round()
+  left = column.left.round()
+  right = column.right.round()
+  bottom = column.bottom + 1
+  [
+    Rectangle { ..column, left, right: left + width, bottom },
+    Rectangle { ..column, left: right - width, right, bottom },
+  ]
 }
 
 // Each borehole is a column that shows every run in its own class, as it was logged. That includes

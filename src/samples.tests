@@ -10,8 +10,8 @@ pub fn layered(seed: u64) -> Site { make_site(seed, is_layered: true) }
 // Beds repeat, go missing and leave gaps, and there may be faults.
 pub fn broken(seed: u64) -> Site { make_site(seed, is_layered: false) }
 
-// Up to 40 holes, of which some are a few pixels apart or less, and up to three faults. Only the top metre has a formation,
-// so a run can show nowhere but in its column.
+// Up to 40 holes, of which some are a few pixels apart or less, and up to three faults. Only the
+// top metre has a formation, so a run can show nowhere but in its column.
 pub fn crowded(seed: u64) -> Site {
   var rng = random.new(seed)
   var text = "", chainage = 0
