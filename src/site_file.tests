@@ -44,6 +44,16 @@ test "reads each kind of line, and sorts what is out of order" {
   }
 }
 
+const example: [u8] = embed "../examples/kestrel-ridge.txt"
+
+test "reads the example" {
+  parsed = parse(example.utf8_lossy())
+  expect parsed.title == "Kestrel Ridge tunnel - section A-A"
+  expect parsed.boreholes.map(hole => hole.name) == ["BH1", "BH2", "BH3", "BH4", "BH5"]
+  expect parsed.faults.map(fault => fault.name) == ["F1", "F2", "F3"]
+  expect parsed.boreholes[0].runs.size == 24 and parsed.boreholes[0].depth() == 76_000
+}
+
 test "where no name could be meant, a comment needs no space after its #" {
   expect parse("#formation 0 1 Tuff\n" + two_holes.replace("70", "70 #box 4")) == parse(two_holes)
 }
