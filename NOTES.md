@@ -10,6 +10,15 @@
 - **How far does a run reach?** The spec gives no distance. A run can color all of its formation, on
   its side of the faults, as far as the next borehole, even at depths that weren't cored.
 - **Does a fault end?** We take it to be straight and endless, so that every point has a side.
+- **Is one rock on a hillside known between its holes?** With no contact to follow, we run the
+  bedding level. So between two 30 m holes in granite whose collars differ by 50 m, a band 20 m deep
+  is hatched. Following the surface would color it, from runs at other elevations.
+- **Should more matches beat flatter ones?** We say yes. So level beds that alternate are drawn
+  dipping, if the holes start at different levels and that pairs more of them.
+- **May a name cover the ground or a column?** We put names on top, so on a crowded section one can
+  hide a run. They could go in the margin, with leader lines.
+- **Should a fault that misses the section get a warning?** It gets none, and isn't drawn, though a
+  mistyped chainage may be the cause.
 
 ## Rules that must always hold
 1. Every RQD from 0 to 100 is in exactly one class, and a higher RQD never gets a poorer class.
@@ -48,6 +57,7 @@
 - The section is stretched to fill the picture, and the legend gives the exaggeration.
 - A bed that is thinner than a pixel still has its contacts drawn, though they merge into one line.
   That line may break up where the bed has thinned to less than a millimetre.
+- A formation that is very thin everywhere, or has no room for its name, may go unnamed.
 - The edge of unknown ground isn't a contact, and has no line.
 - In a borehole's column every run gets at least one pixel, and the poorer run wins a shared pixel.
   That goes for two holes as well, if they're so close that their columns overlap.

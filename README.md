@@ -32,7 +32,8 @@ read, and 3 if the picture couldn't be saved.
 
 Lengths are in metres, to at most three decimals. Boreholes are vertical, and there have to be at
 least two. If you have no elevations, give every collar 0, and a fault's depths as negative
-elevations. Where a borehole met a fault, make that one of the fault's two points.
+elevations. Where a borehole met a fault, make that one of the fault's two points. Put a space after
+a comment's #, and don't begin a word of a name with one.
 
 | Class | Very poor | Poor | Fair | Good | Excellent |
 |-|-|-|-|-|-|
@@ -84,12 +85,14 @@ the compiler hasn't ruled them out.
 Only tested:
 - Which beds are tied to which, that ties never cross, and where a bed pinches out. That sets the
   bedding, and so where contacts run between the holes and which ground the bedding leaves unknown.
-  Where the holes have the same beds, made-up sites are compared with straight lines.
+  Where the holes have the same beds, made-up sites are compared with straight lines. The matching
+  of short logs is compared with every other way to match them, and level beds have to stay level.
 - That the site has what its file says, and which files are refused.
 - The picture. 27 made-up sites are drawn, at sizes from 800 by 500 to 8000 by 500 and 800 by 8000.
   In each, 60,000 pixels are compared with their points' classes or hatching. The faults, the
   surface, the columns, the scales and the legend's classes are read back too. Contacts are followed
-  all the way in the 8 layered sites, and are checked along 40 lines across every picture. What is
-  under a name isn't checked, and the shapes of the letters are taken as given.
+  all the way in the 8 layered sites, and are checked along 40 lines across every picture. In
+  those and in 12 crowded sites, each run has to show in its column, unless a poorer one is on top.
+  What is under a name isn't checked, and the shapes of the letters are taken as given.
 - That a crash or a failing disk leaves the old picture or the whole new one, and that the site file
   is never overwritten.
