@@ -222,3 +222,42 @@ test "a thin bed in one hole doesn't tilt a contact that both holes logged at on
   expect seen(logs, 50, 75) == "Shale 10"
   expect seen(logs, 50, 95) == "Sandstone 95"
 }
+
+const hillside = """
+  borehole A 0 100
+  formation 0 30 Granite
+  run 0 10 40
+  run 10 20 70
+  run 20 30 95
+  borehole B 200 150
+  formation 0 30 Granite
+  run 0 10 35
+  run 10 20 72
+  run 20 30 92
+
+  """
+
+test "one rock on a hillside has the RQD that was logged at the same depth" {
+  expect [4, 15, 27].map(depth => seen(hillside, 100, 125 - depth))
+    == ["Granite 37", "Granite 71", "Granite 93"]
+}
+
+test "one rock follows the surface above a fault, and stays level below it" {
+  logs = """
+    fault T 0 80 200 80
+    borehole A 0 100
+    formation 0 60 Granite
+    run 0 10 30
+    run 10 20 80
+    run 20 40 10
+    run 40 60 95
+    borehole B 200 150
+    formation 0 110 Granite
+    run 0 10 40
+    run 10 70 86
+    run 70 90 20
+    run 90 110 99
+    """
+  expect [121, 90, 72, 46].map(elevation => seen(logs, 100, elevation))
+    == ["Granite 35", "Granite 79", "Granite 15", "Granite 97"]
+}
