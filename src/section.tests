@@ -261,3 +261,76 @@ test "one rock follows the surface above a fault, and stays level below it" {
   expect [121, 90, 72, 46].map(elevation => seen(logs, 100, elevation))
     == ["Granite 35", "Granite 79", "Granite 15", "Granite 97"]
 }
+
+// A hole that met only granite. Each piece is a gap in the log, or is logged and may be cored.
+type Piece = gap | logged | cored(Rqd)
+data GraniteHole { collar: Step, pieces: List<(Length, Piece)> }
+
+// The last metre is always logged and cored.
+fn granite_site(holes: [GraniteHole], lines: [Line] = []) -> Site {
+  var logs = logs_of([], lines)
+  for i, hole in holes {
+    logs += "borehole H{i} {i * 4} {hole.collar}\n"
+    var depth = 0
+    for (length, piece) in hole.pieces.first_items(6) {
+      if piece is not :gap { logs += "formation {depth} {depth + length} Granite\n" }
+      if piece is :cored(rqd) { logs += "run {depth} {depth + length} {rqd}\n" }
+      depth += length
+    }
+
+    logs += "formation {depth} {depth + 1} Granite\nrun {depth} {depth + 1} 50\n"
+  }
+
+  site_file.parse(logs) catch e { panic("it's valid, but: {e.message}") }
+}
+
+fn GraniteHole.without_gaps(self) -> GraniteHole {
+  GraniteHole { ..self, pieces: @pieces.filter(((_, piece)) => piece is not :gap) }
+}
+
+test "one rock is the same at each depth on a hillside as on the flat, gaps and all" (
+  holes: [GraniteHole; 2],
+) {
+  hilly = Section(granite_site(holes))
+  flat = Section(granite_site(holes.map(hole => GraniteHole { ..hole, collar: 0 })))
+  for chainage in 0..=4000 by 500 {
+    surface = holes[0].collar * 1000 + (holes[1].collar - holes[0].collar) * chainage / 4
+    for depth in -250..20_000 by 250 {
+      expect hilly.ground_at(Point { chainage, elevation: surface - depth })
+        == flat.ground_at(Point { chainage, elevation: -depth })
+    }
+  }
+}
+
+// This looks just under the collar, which may be on a fault.
+fn begins_beside(faults: [Fault], hole: Borehole, point: Point) -> Bool {
+  faults.all(fault => {
+    right_of(fault, hole.chainage, hole.collar - 1)
+        * right_of(fault, point.chainage, point.elevation)
+      > 0
+  })
+}
+
+test "one rock follows the surface in the block where both holes begin, and is level in the rest" (
+  holes: [GraniteHole; 2],
+  lines: List<Line>,
+) {
+  logged = granite_site(holes.map(hole => hole.without_gaps()), lines)
+  left = logged.boreholes[0]
+  right = logged.boreholes[1]
+  section = Section(logged)
+  for chainage in 0..=4000 by 500 {
+    surface = left.collar + (right.collar - left.collar) * chainage / 4000
+    for depth in 0..20_000 by 250 {
+      point = Point { chainage, elevation: surface - depth }
+      placed = section.place(0, point) else continue
+      expected = if logged.boreholes.all(hole => begins_beside(logged.faults, hole, point)) {
+        Tie { left: depth, right: depth }
+      } else {
+        Tie { left: left.collar - point.elevation, right: right.collar - point.elevation }
+      }
+
+      expect placed.bedding == expected
+    }
+  }
+}
