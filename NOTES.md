@@ -10,9 +10,6 @@
 - **How far does a run reach?** The spec gives no distance. A run can color all of its formation, on
   its side of the faults, as far as the next borehole, even at depths that weren't cored.
 - **Does a fault end?** We take it to be straight and endless, so that every point has a side.
-- **Is one rock on a hillside known between its holes?** With no contact to follow, we run the
-  bedding level. So between two 30 m holes in granite whose collars differ by 50 m, a band 20 m deep
-  is hatched. Following the surface would color it, from runs at other elevations.
 - **Should more matches beat flatter ones?** We say yes. So level beds that alternate are drawn
   dipping, if the holes start at different levels and that pairs more of them.
 - **May a name cover the ground or a column?** We put names on top, so on a crowded section one can
@@ -28,6 +25,8 @@
 5. Ground with no valid source is hatched, and never given a class.
 6. At a borehole, the section has the logged formation, and at the middle of a valid run its RQD.
 7. A log that contradicts itself is refused, and no picture is saved.
+8. Between two holes that each logged only the same rock, from collar to end without a gap, with a
+   valid run and no fault, no ground above the line between their ends is hatched.
 
 ## Other rules
 - The ground surface runs straight from collar to collar. Nothing is drawn past the outer holes.
@@ -39,6 +38,9 @@
 - A bed that only one hole met pinches out at the other. Below a shorter hole it carries on,
   parallel to the nearest contact.
 - Where only one of the two holes enters a block, its beds run level.
+- A hole whose collar is exactly on a fault begins in the block below it.
+- The bedding of one rock follows the surface even if one of the two holes has nothing but a gap in
+  that block. A gap follows it too, and isn't joined to a gap in the other hole.
 - Where two holes disagree and no contact can be tied, each one's formation reaches halfway.
 - A gap in a formation log is unknown ground, and a run in it is left out with a warning.
 - An interpolated RQD is rounded down, so rounding never improves its class.

@@ -46,6 +46,13 @@ gives the point its formation. The bedding is then followed from the point to th
 side. There the value is interpolated between the nearest valid runs above and below, and the two
 holes are weighted by nearness.
 
+Where two neighboring holes both begin in one fault block, and all that they logged in it is one
+formation, there's no contact to follow. The bedding there follows the surface, so a point draws on
+each hole at its own depth below the surface. **This is a guess at the ground.** It suits rock that
+has weathered from the top down, and may not suit level layers that a hillside cuts through. A gap
+in a log isn't another formation, and is still unknown ground. The guess isn't made for any other
+block, including one that a hole enters only below a fault.
+
 A run is valid if all of it is in the point's formation and on the point's side of every fault. So
 a run that crosses a contact or a fault colors no ground, and the command warns of it. It still
 shows in its borehole's column. NOTES.md has the finer rules, and some open questions.
@@ -72,21 +79,28 @@ Proved, for every site and point:
   that bedding passes within a millimetre of the point. A point that is above the ends of the holes,
   and not on a fault, lacks a formation only if the bedding reaches neither log, or reaches a gap.
   It doesn't reach a hole at which its bed pinches out.
+- **One rock.** Where both holes' collars are on the point's side of every fault, and they logged
+  just one formation on that side, the point draws on each at its own depth below the surface,
+  rounded down to the millimetre. If both logged that rock from collar to end, all on the point's
+  side of every fault, and either has a valid run, every such point between the surface and the line
+  between their ends has an RQD.
 - **At a borehole.** The section has the logged formation at every depth that isn't exactly on a
   fault. At the middle of a run that is valid there, it has that run's RQD.
 - **Order.** The reader gives boreholes in order of chainage, and intervals and runs in order of
   depth with no overlaps. The types require that of any other code too, and check it at run time.
 - **Saving.** No picture is saved unless the reader accepted the site file.
 
-The proofs stop at the slope of the bedding, at the text of the site file and at the pixels. They
-cover calls that finish: outside the reader, overflow and indexes are checked at run time, where
-the compiler hasn't ruled them out.
+The proofs stop at the slope of any other bedding, at the text of the site file and at the pixels.
+They cover calls that finish: outside the reader, overflow and indexes are checked at run time,
+where the compiler hasn't ruled them out.
 
 Only tested:
 - Which beds are tied to which, that ties never cross, and where a bed pinches out. That sets the
   bedding, and so where contacts run between the holes and which ground the bedding leaves unknown.
   Where the holes have the same beds, made-up sites are compared with straight lines. The matching
   of short logs is compared with every other way to match them, and level beds have to stay level.
+- That one rock also follows the surface from a collar that is exactly on a fault, and that the
+  guess isn't made for any other block.
 - That the site has what its file says, and which files are refused.
 - The picture. 27 made-up sites are drawn, at sizes from 800 by 500 to 8000 by 500 and 800 by 8000.
   In each, 60,000 pixels are compared with their points' classes or hatching. The faults, the

@@ -126,7 +126,10 @@ pub spec fn is_stretch(faults: [Fault], hole: Borehole, block: Block, stretch: S
     if is_inside(faults, block, hole.point_at(depth)) {
       stretch is some(span) and span.top <= depth < span.bottom
     }
-  }) and (if stretch is some(span) { stays_in(faults, hole, block, span) })
+  })
+    and (if stretch is some(span) {
+      span.bottom <= hole.depth() and stays_in(faults, hole, block, span)
+    })
 }
 
 pub spec fn stays_in(faults: [Fault], hole: Borehole, block: Block, span: Span) -> Bool {

@@ -2,7 +2,7 @@
 //
 // Contacts that both holes logged are joined by straight ties. Between two ties the bedding fans
 // from one to the other, and beyond the outermost it runs parallel to that one. With no ties it's
-// level.
+// level. Where both holes begin in the block and logged just one rock, the surface is the only tie.
 import ./matching { Bed, Beds, Match }
 import ./site {
   Borehole, Chainage, Elevation, Formation, Interval, Point, Span, intervals_descend, is_logged,
@@ -23,6 +23,8 @@ pub data Tie { left: Int, right: Int }
 
 // A point's formation, and the line along the bedding that passes through the point.
 pub data Placement { formation: Formation, bedding: Tie }
+
+const surface = Tie { left: 0, right: 0 }
 
 // The ties run from the top down. They may meet at a hole, where a bed pinches out, but never
 // cross.
@@ -95,9 +97,21 @@ fn Column.lenses(self, beds: Beds, host: Formation) -> List<List<Span>> {
     .map(row => row.map(bed => bed.span))
 }
 
+// Both holes begin in the block, and all that they logged in it is one formation.
+pub fn are_one_rock(left: Column, right: Column) -> Bool {
+  rock = (left.beds.first() else right.beds.first())?.formation
+  left.reaches(0)
+    and right.reaches(0)
+    and left.beds.all(bed => bed.formation == rock)
+    and right.beds.all(bed => bed.formation == rock)
+}
+
 pub fn Correlation.new(take left: Column, take right: Column) -> Correlation {
   require left.chainage < right.chainage
   claim result.left == old left and result.right == old right
+  claim if are_one_rock(result.left, result.right) { result.follows_surface() }
+
+  if are_one_rock(left, right) { return Correlation { left, right, ties: [surface] } }
 
   matches = matching.match_beds(left.beds_to_match(), right.beds_to_match())
   var correlation = Correlation { left, right, ties: [] }
@@ -106,6 +120,8 @@ pub fn Correlation.new(take left: Column, take right: Column) -> Correlation {
   correlation.add_ties(correlation.lens_contacts(matches))
   correlation
 }
+
+pub spec fn Correlation.follows_surface(self) -> Bool { @ties.size == 1 and @ties[0] == surface }
 
 fn Correlation.add_ties(edit self, take more: List<Tie>) {
   @ties.append(more)
@@ -223,6 +239,11 @@ pub fn Correlation.bedding_at(self, chainage: Int, elevation: Int) -> Bedding {
   claim if chainage == @left.chainage { on_left == elevation and not result.pinched_left }
   claim if chainage == @right.chainage { on_right == elevation and not result.pinched_right }
   claim not (result.pinched_left and result.pinched_right)
+  claim if @follows_surface() {
+    result.tie.left == result.tie.right
+      and miss >= 0
+      and not (result.pinched_left or result.pinched_right)
+  }
 
   if @ties.is_empty() {
     return Bedding { tie: Tie { left: @left.collar - elevation, right: @right.collar - elevation } }
@@ -329,4 +350,18 @@ pub fn Correlation.place(self, point: Point) -> Placement? {
   }
 
   Placement { formation: try formation, bedding: tie }
+}
+
+pub spec fn Column.has_only(self, rock: Formation) -> Bool {
+  every depth: Int, other: Formation {
+    if @has(depth, other) { other == rock }
+  }
+}
+
+pub proof fn one_rock_is_recognized(left: Column, right: Column, rock: Formation) {
+  require left.reaches(0), left.has_only(rock), right.reaches(0), right.has_only(rock)
+  claim are_one_rock(left, right)
+
+  prove every bed in left.beds { left.has(bed.span.top, bed.formation) }
+  prove every bed in right.beds { right.has(bed.span.top, bed.formation) }
 }

@@ -75,6 +75,18 @@ test "what a hole didn't log stays unknown near it" {
   expect between("aa..aa", "aaaaaa").log_at(10, 6) == "aa..aa"
 }
 
+test "in one rock a gap follows the surface, and isn't tied to the other hole's" {
+  beds = between("aa..aaaaaa", "aaaaaa..aa", -4000)
+  expect beds.log_at(25, 11) == ".aa..aaaaaa"
+  expect beds.log_at(75, 13) == "...aaaaaa..aa"
+}
+
+test "on a hillside, the bedding stays level if the holes logged two rocks between them" {
+  beds = between(each("bbbbbbbb", "aaaaaaab"), "aaaa", -2000)
+  expect beds.place(Point { chainage: 50_000, elevation: -3000 })?.bedding
+    == Tie { left: 3000, right: 1000 }
+}
+
 type Letter = a | b | c | gap
 type Offset = Int where -9000 <= it <= 9000
 

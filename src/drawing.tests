@@ -56,6 +56,13 @@ test "ground is colored by its class, and hatched where it has no source" {
   expect picture.row(70, 98, 24) == Set.of(["ffffff"])  // This is above the ground.
 }
 
+test "one rock on a hillside is colored in bands under the surface" {
+  log = "formation 0 30 Granite\nrun 0 10 40\nrun 10 20 70\nrun 20 30 95\n"
+  picture = Picture("borehole A 0 100\n{log}borehole B 200 150\n{log}")
+  expect [4, 15, 27].map(depth => picture.color(40, 110 - depth)) == ["fb9d59", "fee999", "4b97c9"]
+  expect picture.is_hatched(100, 90)
+}
+
 test "depth runs down the picture, and chainage to the right" {
   layout = Sheet(site_file.parse(graded), 1600, 1000)
   expect layout.point_at(shading.vec2(150, 150)) == Point { chainage: 0, elevation: 100_000 }

@@ -3,7 +3,7 @@ part proofs/section
 
 import ./blocks { Block, is_inside, is_stretch, side_at }
 import ./cores { Cores, is_valid_source }
-import ./correlation { Column, Correlation, Placement, Tie, blend }
+import ./correlation { Column, Correlation, Placement, Tie, are_one_rock, blend }
 import ./rock_class { Rqd }
 import ./site { Borehole, Boreholes, Depth, Fault, Formation, Point, Run, Site, is_logged }
 import ./weighting { Neighbor, Source }
@@ -31,7 +31,9 @@ spec fn is_correlated(
 ) -> Bool {
   every block: Block {
     if panel.get(block) is some(found) {
-      is_column(faults, left, block, found.left) and is_column(faults, right, block, found.right)
+      is_column(faults, left, block, found.left)
+        and is_column(faults, right, block, found.right)
+        and (if are_one_rock(found.left, found.right) { found.follows_surface() })
     } else {
       is_stretch(faults, left, block, none) and is_stretch(faults, right, block, none)
     }
@@ -310,9 +312,10 @@ pub proof fn a_run_has_its_logged_rqd(section: Section, at: Size, run: Run, form
 // The hole's collar is on the point's side of every fault, and it logged no other formation there.
 spec fn begins_in_one_rock(faults: [Fault], hole: Borehole, rock: Formation, point: Point) -> Bool {
   collar = hole.point_at(0)
-  (every fault in faults {
-    blocks.side_of(fault, collar, collar) == blocks.side_of(fault, point, point)
-  })
+  hole.depth() > 0
+    and (every fault in faults {
+      blocks.side_of(fault, collar, collar) == blocks.side_of(fault, point, point)
+    })
     and every depth: Depth, other: Formation {
       if is_logged_at(faults, hole, depth, other, point) { other == rock }
     }
@@ -352,6 +355,8 @@ pub proof fn one_rock_follows_the_surface(
       found,
     )
   }
+
+  placed_in_one_rock(section, panel, rock, point)
 }
 
 // The hole logged this rock from its collar to its end, all on the point's side of every fault.
@@ -386,4 +391,9 @@ pub proof fn one_rock_is_never_hatched(
     and has_no_source(logs, panel + 1, rock, point))
 
   claim section.ground_at(point) is :known(drawn, some(_)) and drawn == rock
+
+  all_one_rock_begins_in_it(logs.faults, left, rock, point)
+  all_one_rock_begins_in_it(logs.faults, right, rock, point)
+  placed_in_one_rock(section, panel, rock, point)
+  drilled_ground_is_above_an_end(left, right, point)
 }

@@ -262,6 +262,30 @@ test "one rock follows the surface above a fault, and stays level below it" {
     == ["Granite 35", "Granite 79", "Granite 15", "Granite 97"]
 }
 
+test "another rock stops the bedding following the surface only if it's in the same block" {
+  deeper = hillside.replace("borehole B", "formation 30 40 Shale\nborehole B")
+  expect seen(deeper, 100, 121) == "Granite 66"
+  expect seen(deeper + "fault F 0 70 200 70", 100, 121) == "Granite 37"
+}
+
+test "a hole whose collar is on a fault begins in the block below it" {
+  expect seen(hillside + "fault F 0 100 -100 0", 100, 121) == "Granite 37"
+}
+
+test "a hole that logged nothing in the block doesn't count as another rock" {
+  logs = """
+    fault F 0 70 200 120
+    borehole A 0 100
+    formation 0 30 Granite
+    run 0 10 40
+    run 10 30 95
+    borehole B 200 150
+    formation 30 40 Shale
+    """
+  expect seen(logs, 80, 116) == "Granite 40"
+  expect seen(logs, 120, 126) == "unknown"
+}
+
 // A hole that met only granite. Each piece is a gap in the log, or is logged and may be cored.
 type Piece = gap | logged | cored(Rqd)
 data GraniteHole { collar: Step, pieces: List<(Length, Piece)> }
