@@ -5,6 +5,7 @@ import ./drawing
 import ./section { Section }
 import ./sheet { Height, Sheet, Width }
 import ./site_file
+import ./warnings
 
 // Draws a section between boreholes as a PPM image, colored by rock mass class.
 //
@@ -47,7 +48,7 @@ fn run(options: Options) {
 
   layout = Sheet(logged, options.width, options.height)
   model = Section(logged)
-  for warning in model.cores.warnings() { io.print_error("rqd-section: warning: {warning}") }
+  for warning in warnings.about(model) { io.print_error("rqd-section: warning: {warning}") }
 
   save(options.picture.path(), drawing.draw(model, layout).to_ppm())
 }
