@@ -14,8 +14,6 @@
   dipping, if the holes start at different levels and that pairs more of them.
 - **May a name cover the ground or a column?** We put names on top, so on a crowded section one can
   hide a run. They could go in the margin, with leader lines.
-- **Should a fault that misses the section get a warning?** It gets none, and isn't drawn, though a
-  mistyped chainage may be the cause.
 
 ## Rules that must always hold
 1. Every RQD from 0 to 100 is in exactly one class, and a higher RQD never gets a poorer class.
@@ -27,6 +25,8 @@
 7. A log that contradicts itself is refused, and no picture is saved.
 8. Between two holes that each logged only the same rock, from collar to end without a gap, with a
    valid run and no fault, no ground above the line between their ends is hatched.
+9. Every fault in the file either touches the section's ground or is named in a warning, and never
+   both.
 
 ## Other rules
 - The ground surface runs straight from collar to collar. Nothing is drawn past the outer holes.
@@ -63,6 +63,8 @@
 - The edge of unknown ground isn't a contact, and has no line.
 - In a borehole's column every run gets at least one pixel, and the poorer run wins a shared pixel.
   That goes for two holes as well, if they're so close that their columns overlap.
+- A fault that touches the ground at just one point, such as a collar, has no line, no name and no
+  warning.
 - A fault's line passes behind the two sides of a column, so that the run that it crosses shows.
 - Lettering is in Latin capitals without accents. A character that it lacks is drawn as a box.
 - The picture is replaced whole or not at all, and never overwrites the site file.

@@ -55,7 +55,16 @@ block, including one that a hole enters only below a fault.
 
 A run is valid if all of it is in the point's formation and on the point's side of every fault. So
 a run that crosses a contact or a fault colors no ground, and the command warns of it. It still
-shows in its borehole's column. NOTES.md has the finer rules, and some open questions.
+shows in its borehole's column.
+
+The section's ground lies between the outer holes, from the surface down to the level of the lowest
+hole's end, hatched or not. A fault misses the section if all of that ground is strictly on one side
+of it, which may mean that it was mistyped. The command warns of each one on standard error, in the
+file's order and after any warnings about runs. It still saves the picture, and exits with 0.
+
+    rqd-section: warning: fault F1 misses the section, so it isn't drawn
+
+NOTES.md has the finer rules.
 
 ## What's proved, and what's only tested
 
@@ -86,6 +95,8 @@ Proved, for every site and point:
   between their ends has an RQD.
 - **At a borehole.** The section has the logged formation at every depth that isn't exactly on a
   fault. At the middle of a run that is valid there, it has that run's RQD.
+- **Missed faults.** A fault is judged to miss just if every point of the section's ground is
+  strictly on one side of it. Printing the warnings is only tested.
 - **Order.** The reader gives boreholes in order of chainage, and intervals and runs in order of
   depth with no overlaps. The types require that of any other code too, and check it at run time.
 - **Saving.** No picture is saved unless the reader accepted the site file.
@@ -101,6 +112,8 @@ Only tested:
   of short logs is compared with every other way to match them, and level beds have to stay level.
 - That one rock also follows the surface from a collar that is exactly on a fault, and that the
   guess isn't made for any other block.
+- That each fault that misses gets its warning, in order, and isn't drawn, and that one with ground
+  on both sides is drawn.
 - That the site has what its file says, and which files are refused.
 - The picture. 27 made-up sites are drawn, at sizes from 800 by 500 to 8000 by 500 and 800 by 8000.
   In each, 60,000 pixels are compared with their points' classes or hatching. The faults, the

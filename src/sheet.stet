@@ -38,7 +38,7 @@ pub fn Sheet.new(site: Site, width: Width, height: Height) -> Sheet {
     first_chainage: holes[0].chainage,
     last_chainage: holes[holes.size - 1].chainage,
     highest: holes.map(hole => hole.collar).max() else panic("a site has boreholes"),
-    lowest: holes.map(hole => hole.collar - hole.depth()).min() else panic("a site has boreholes"),
+    lowest: site.lowest_end(),
   }
 }
 

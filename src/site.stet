@@ -97,6 +97,14 @@ pub fn Span.overlaps(self, other: Span) -> Bool { @top < other.bottom and other.
 
 pub fn Site.formation_name(self, formation: Formation) -> Str { @formation_names[Int(formation)] }
 
+// The elevation of the lowest hole's end, which is where the section stops.
+pub fn Site.lowest_end(self) -> Int {
+  claim every hole in @boreholes { result <= hole.collar - hole.depth() }
+  claim any hole in @boreholes { result == hole.collar - hole.depth() }
+
+  @boreholes.map(hole => hole.collar - hole.depth()).min() else panic("a site has boreholes")
+}
+
 // The depth at which the hole's logs end.
 pub fn Borehole.depth(self) -> Depth {
   spec bottoms =

@@ -66,3 +66,28 @@ test "each fault either touches the ground or is named in a warning, and then is
 
   expect about(section) == expected
 }
+
+test "a fault that runs along the ground's edge touches it, and one a millimetre off misses" {
+  logs = "borehole A 0 9\nformation 0 5 Tuff\nborehole B 9 9\nformation 0 9 Tuff\nfault F "
+  (along, off) = each(
+    ("0 9 9 9", "0 9.001 9 9.001"),
+    ("9 0 0 0", "9 -0.001 0 -0.001"),
+    ("0 0 0 1", "-0.001 0 -0.001 1"),
+    ("9 1 9 0", "9.001 1 9.001 0"),
+  )
+  expect about(Section(site_file.parse(logs + along))) == []
+  expect about(Section(site_file.parse(logs + off))).size == 1
+}
+
+test "the largest lengths don't overflow" {
+  logs = """
+    fault Over -1000000 100000 1000000 -99999.999
+    fault Across -1000000 -100000 1000000 100000
+    borehole A -1000000 99999.999
+    formation 0 100000 Shale
+    borehole B 1000000 -100000
+    formation 0 100000 Shale
+    """
+  expect about(Section(site_file.parse(logs)))
+    == ["fault Over misses the section, so it isn't drawn"]
+}
