@@ -1,19 +1,7 @@
 # Notes
 
 ## Open questions about the spec
-- **Which class has a boundary value?** The spec gives no bands. We use Deere's, and each band
-  starts at its boundary: 25 is poor, 50 fair, 75 good and 90 excellent. Some reports put those
-  values in the poorer class.
-- **Does a run that crosses a contact or a fault count?** We say no, since its RQD isn't that of one
-  formation on one side. Such a run is often the worst in its hole, so it's still drawn in the
-  borehole's column, and the command names it in a warning.
-- **How far does a run reach?** The spec gives no distance. A run can color all of its formation, on
-  its side of the faults, as far as the next borehole, even at depths that weren't cored.
-- **Does a fault end?** We take it to be straight and endless, so that every point has a side.
-- **Should more matches beat flatter ones?** We say yes. So level beds that alternate are drawn
-  dipping, if the holes start at different levels and that pairs more of them.
-- **May a name cover the ground or a column?** We put names on top, so on a crowded section one can
-  hide a run. They could go in the margin, with leader lines.
+None.
 
 ## Rules that must always hold
 1. Every RQD from 0 to 100 is in exactly one class, and a higher RQD never gets a poorer class.
@@ -30,11 +18,14 @@
 
 ## Other rules
 - The ground surface runs straight from collar to collar. Nothing is drawn past the outer holes.
+- A fault is straight and endless, so that every point has a side.
 - A point draws only on the borehole on each side of it. A fault block that neither enters is unknown.
+- A run has no limit of reach. It can color all of its formation, on its side of the faults, as far
+  as the next borehole, even at depths that weren't cored.
 - Ground below the line from the end of one hole to the end of the next is unknown, and so is ground
   whose bedding reaches neither hole's log within its block.
 - Beds are matched by name, in order, as many as can be and then with their contacts as flat as can
-  be. If a sequence repeats, give its beds different names to say which is which.
+  be. So level beds that alternate are drawn dipping, if that pairs more of them.
 - A bed that only one hole met pinches out at the other. Below a shorter hole it carries on,
   parallel to the nearest contact.
 - Where only one of the two holes enters a block, its beds run level.

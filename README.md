@@ -13,6 +13,9 @@ The picture is 1600 by 1000 unless you ask for another size, from 800 by 500 to 
 command exits with 1 for a mistake in the site file, 2 for a wrong option or a file that can't be
 read, and 3 if the picture couldn't be saved.
 
+Names are drawn on top of everything else, so on a crowded section a name can hide a run. A larger
+`--width` makes room.
+
 ## The site file
 
     title North portal
@@ -39,12 +42,17 @@ a comment's #, and don't begin a word of a name with one.
 |-|-|-|-|-|-|
 | RQD | 0 to 24 | 25 to 49 | 50 to 74 | 75 to 89 | 90 to 100 |
 
+So 25, 50, 75 and 90 are each in the better class.
+
 ## How a point gets its color
 
 Within each fault block, the contacts of neighboring boreholes are joined by straight lines, which
 gives the point its formation. The bedding is then followed from the point to the borehole on each
 side. There the value is interpolated between the nearest valid runs above and below, and the two
 holes are weighted by nearness.
+
+Beds are joined by name, as many as can be, so beds that repeat may be joined wrongly. Giving them
+different names, such as `Upper shale` and `Lower shale`, settles it.
 
 Where two neighboring holes both begin in one fault block, and all that they logged in it is one
 formation, there's no contact to follow. The bedding there follows the surface, so a point draws on
