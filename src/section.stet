@@ -393,7 +393,7 @@ pub proof fn one_rock_is_never_hatched(
   claim section.ground_at(point) is :known(drawn, some(_)) and drawn == rock
 
   all_one_rock_begins_in_it(logs.faults, left, rock, point)
-  all_one_rock_begins_in_it(logs.faults, right, rock, point)
+  all_one_rock_begins_in_it(logs.faults, right, rock, point)  // So the rule above applies.
   placed_in_one_rock(section, panel, rock, point)
   drilled_ground_is_above_an_end(left, right, point)
 }

@@ -31,7 +31,7 @@ fn misses(logs: Site, fault: Fault) -> Bool {
   claim result == (is_all_on_side(logs, fault, 1) or is_all_on_side(logs, fault, -1))
 
   proof corners_tell_the_side(logs, fault, 1)
-  proof corners_tell_the_side(logs, fault, -1)
+  proof corners_tell_the_side(logs, fault, -1)  // The same goes for the right.
   corners = corners_of(logs)
   corners.all(corner => offset(fault, corner) > 0)
     or corners.all(corner => offset(fault, corner) < 0)

@@ -114,8 +114,6 @@ proof fn column_of_one_rock(
     every depth: Int { column.reaches(depth) == column.has(depth, rock) }
       and every depth in 0..hole.depth() { column.reaches(depth) }
   }
-
-  prove is_inside(faults, block, hole.point_at(0))
 }
 
 proof fn all_one_rock_begins_in_it(faults: [Fault], hole: Borehole, rock: Formation, point: Point) {

@@ -11,14 +11,10 @@ proof fn corners_tell_the_side(logs: Site, fault: Fault, sign: Int) {
   spec holes = logs.boreholes
   spec corners = corners_of(logs)
   site.boreholes_are_in_order(holes)
-  prove every i in 0..holes.size { corners[i] == holes[i].point_at(0) }
-  prove every i in 0..holes.size { is_ground(logs, holes[i].point_at(0)) } by {
-    under_a_collar_is_ground(logs, i, holes[i].point_at(0))
-  }
+  prove every i in 0..holes.size { is_ground(logs, holes[i].point_at(0)) }
 
   under_a_collar_is_ground(logs, holes.size - 1, corners[holes.size])
   under_a_collar_is_ground(logs, 0, corners[holes.size + 1])
-  prove every corner in corners { is_ground(logs, corner) }
   if every corner in corners { sign * offset(fault, corner) > 0 } {
     prove every point: Point {
       if is_ground(logs, point) { sign * offset(fault, point) > 0 }
@@ -42,7 +38,6 @@ proof fn under_a_collar_is_ground(logs: Site, at: Size, point: Point) {
   claim is_ground(logs, point)
 
   site.boreholes_are_in_order(logs.boreholes)
-  prove panel_at(logs.boreholes, point.chainage) == min(at, logs.boreholes.size - 2)
 }
 
 // If both ends of a line are on one side of the fault, so is a point on the line. So is a point
