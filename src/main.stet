@@ -15,6 +15,7 @@ import ./warnings
 //   formation FROM TO NAME
 //   run FROM TO RQD
 //   fault NAME CHAINAGE ELEVATION CHAINAGE ELEVATION
+//   tunnel HEIGHT CHAINAGE ELEVATION CHAINAGE ELEVATION ...
 data Options {
   site: cli.File,         // the boreholes, their logs and the faults
   picture: cli.File,      // the PPM file to save

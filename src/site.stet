@@ -41,11 +41,22 @@ pub data Fault { name: Text, from: Point, to: Point } where from != to
 pub type Boreholes = List<Borehole>
   where it.size >= 2 and every i in 1..it.size { it[i - 1].chainage < it[i].chainage }
 
+pub type TunnelHeight = Int where 0 < it <= 30_000
+
+// The floor runs straight from each of its points to the next, and the crown is `height` above it.
+pub data Tunnel { height: TunnelHeight, floor: Floor }
+
+pub type Floor = List<FloorPoint>
+  where it.size >= 2 and every i in 1..it.size { it[i - 1].chainage < it[i].chainage }
+
+pub data FloorPoint { chainage: Chainage, elevation: Elevation }
+
 pub data Site {
   title: Text?,
   formation_names: List<Text>,
   boreholes: Boreholes,
   faults: List<Fault>,
+  tunnel: Tunnel?,
 }
 
 // A depth at a contact is in the formation below it.

@@ -4,9 +4,11 @@ must only panic explicitly
 import unicode
 import ./rock_class { Rqd }
 import ./site {
-  Borehole, Chainage, Depth, Elevation, Fault, Formation, Interval, Intervals, is_logged, Metres,
-  Point, Run, Site, Span,
+  Borehole, Chainage, Depth, Elevation, Fault, Floor, FloorPoint, Formation, Interval, Intervals,
+  is_logged, Metres, Point, Run, Site, Span, Tunnel, TunnelHeight,
 }
+
+const longest_tunnel = 100_000_000
 
 // The line is none if the problem is with the file as a whole.
 pub data InvalidSite { line: Int?, message: Text }
@@ -20,6 +22,7 @@ type Draft {
   formations_by_key: Map<Text, Formation> = Map(),
   boreholes: List<Borehole> = [],
   faults: List<Fault> = [],
+  tunnel: Tunnel? = none,
 }
   claim @boreholes.all_distinct(hole => hole.chainage)
 
@@ -42,7 +45,9 @@ fn Draft.add_line(edit self, line: Str) {
     "formation" => @add_interval(words[1..])
     "run" => @add_run(words[1..])
     "fault" => @add_fault(words[1..])
-    else => refuse("expected title, borehole, formation, run or fault, but found {words[0]}")
+    "tunnel" => @set_tunnel(words[1..])
+    else =>
+      refuse("expected title, borehole, formation, run, fault or tunnel, but found {words[0]}")
   }
 }
 
@@ -118,6 +123,27 @@ fn Draft.add_fault(edit self, words: [Str]) {
   @faults.push(Fault { name, from, to })
 }
 
+fn Draft.set_tunnel(edit self, words: [Str]) {
+  if words.size < 5 or words.size % 2 == 0 {
+    refuse("expected: tunnel HEIGHT CHAINAGE ELEVATION CHAINAGE ELEVATION ...")
+  }
+
+  if @tunnel is not none { refuse("there is already a tunnel") }
+  height = TunnelHeight.of(parse_millimetres(words[0]))
+    else refuse("a tunnel's height has to be more than 0, and at most 30 m")
+  points = List.filled_by(words.size / 2, i => FloorPoint {
+    chainage: parse_chainage(words[2 * i + 1]),
+    elevation: parse_elevation(words[2 * i + 2]),
+  })
+
+  floor = Floor.of(points) else refuse("a tunnel's chainages have to rise")
+  if floor[floor.size - 1].chainage - floor[0].chainage > longest_tunnel {
+    refuse("a tunnel's chainages can span at most 100,000 m")
+  }
+
+  @tunnel = Tunnel { height, floor }
+}
+
 // The drawing is lettered in capitals, so names that differ only in case are one formation.
 fn Draft.formation_named(edit self, name: Str) -> Formation {
   key = unicode.name_key(name)
@@ -143,7 +169,13 @@ fn Draft.finish(self) -> Site {
     fail InvalidSite { line: none, message: "a section needs at least two boreholes" }
   }
 
-  Site { title: @title, formation_names: @formation_names, boreholes, faults: @faults }
+  Site {
+    title: @title,
+    formation_names: @formation_names,
+    boreholes,
+    faults: @faults,
+    tunnel: @tunnel,
+  }
 }
 
 // Where two intervals of one formation touch there's no contact, and a run may cross.

@@ -44,6 +44,47 @@ test "reads each kind of line, and sorts what is out of order" {
   }
 }
 
+test "reads a tunnel, wherever its line is" {
+  line = "tunnel 7.5 -2.5 70 40 71.25 99 68  # main bore\n"
+  parsed = parse(each(line + two_holes, two_holes + line, two_holes.replace("run", line + "run")))
+  expect parsed.tunnel == Tunnel {
+    height: 7500,
+    floor: [
+      FloorPoint { chainage: -2500, elevation: 70_000 },
+      FloorPoint { chainage: 40_000, elevation: 71_250 },
+      FloorPoint { chainage: 99_000, elevation: 68_000 },
+    ],
+  }
+
+  expect Site { ..parsed, tunnel: none } == parse(two_holes)
+}
+
+test "reads the smallest tunnel and the largest" {
+  line = each("tunnel 0.001 0 0 0.001 0", "tunnel 30 -50000 -100000 0 0 50000 100000")
+  expect problem_in(two_holes + line) is none
+}
+
+test "refuses a bad tunnel, and says which line" {
+  usage = "expected: tunnel HEIGHT CHAINAGE ELEVATION CHAINAGE ELEVATION ..."
+  bad_height = "a tunnel's height has to be more than 0, and at most 30 m"
+  (numbers, message) = each(
+    ("", usage),
+    ("8 0 70", usage),
+    ("0 70 100 70", usage),
+    ("8 0 70 100 70 200", usage),
+    ("0 0 70 100 70", bad_height),
+    ("-8 0 70 100 70", bad_height),
+    ("30.001 0 70 100 70", bad_height),
+    ("8 100 70 0 70", "a tunnel's chainages have to rise"),
+    ("8 0 70 60 71 60 72 100 70", "a tunnel's chainages have to rise"),
+    ("8 -1 70 50000 70 99999.001 70", "a tunnel's chainages can span at most 100,000 m"),
+    ("8 999999 70 1000000.001 70", "a chainage has to be within 1,000,000 m of 0"),
+    ("8 0 70 100 100000.001", "an elevation has to be within 100,000 m of 0"),
+    ("8m 0 70 100 70", "expected metres, to at most 3 decimals, but found 8m"),
+  )
+  expect problem_in(two_holes + "tunnel {numbers}") == InvalidSite { line: 6, message }
+}
+
 const example: [u8] = embed "../examples/kestrel-ridge.txt"
 
 test "reads the example" {
@@ -69,7 +110,7 @@ test "joins intervals of one formation only where they touch" {
 
 test "refuses a bad line, and says which" {
   (line, message) = each(
-    ("rum 0 1 50", "expected title, borehole, formation, run or fault, but found rum"),
+    ("rum 0 1 50", "expected title, borehole, formation, run, fault or tunnel, but found rum"),
     ("title", "expected: title TEXT"),
     ("borehole C 10", "expected: borehole NAME CHAINAGE ELEVATION"),
     ("borehole A 10 100", "there is already a borehole named A"),
@@ -99,13 +140,15 @@ test "refuses lines that don't fit together" {
   expect problem_in("title A\ntitle B")?.message == "there is already a title"
   expect problem_in("fault F 0 0 1 1\nfault F 0 0 2 1")?.message
     == "there is already a fault named F"
+  expect problem_in("tunnel 8 0 0 1 1\ntunnel 8 2 0 3 1")
+    == InvalidSite { line: 2, message: "there is already a tunnel" }
   expect problem_in(two_holes + "borehole C 9 9")?.message == "borehole C has no formations"
   expect problem_in(each("", "borehole A 0 0\nformation 0 1 Tuff"))
     == InvalidSite { line: none, message: "a section needs at least two boreholes" }
 }
 
 test "a damaged file is read or refused, and never panics" (position: u16, new_byte: u8?) {
-  var bytes = copy (two_holes + "fault F 10 100 20.5 -3\ntitle T # note").bytes
+  var bytes = copy (two_holes + "fault F 10 100 20.5 -3\ntunnel 8 0 7 9 7\ntitle T # note").bytes
   index = Int(position) % bytes.size
   if new_byte is some(byte) { bytes[index] = byte } else { bytes.truncate(index) }
   _ = problem_in(bytes.utf8_lossy())
