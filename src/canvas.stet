@@ -57,15 +57,22 @@ pub fn Canvas.stroke(
 
 // Draws a border just outside the box.
 pub fn Canvas.outline(edit self, box: Rectangle, width: F32, color: Rgb) {
-  outer = box.grown(max(width.round(), 1))
-  @fill(Rectangle { ..outer, bottom: box.top }, color)
-  @fill(Rectangle { ..outer, top: box.bottom }, color)
-  @fill(Rectangle { ..outer, right: box.left }, color)
-  @fill(Rectangle { ..outer, left: box.right }, color)
+  for side in box.border(max(width.round(), 1)) { @fill(side, color) }
 }
 
 pub fn Rectangle.grown(self, by: F32) -> Rectangle {
   Rectangle { left: @left - by, top: @top - by, right: @right + by, bottom: @bottom + by }
+}
+
+// Four boxes that make a border of this width just outside the box.
+pub fn Rectangle.border(self, width: F32) -> List<Rectangle> {
+  outer = @grown(width)
+  [
+    Rectangle { ..outer, bottom: @top },
+    Rectangle { ..outer, top: @bottom },
+    Rectangle { ..outer, right: @left },
+    Rectangle { ..outer, left: @right },
+  ]
 }
 
 fn Rectangle.contains(self, at: Vec2) -> Bool {

@@ -17,9 +17,15 @@ pub fn draw(section: Section, sheet: Sheet) -> Canvas {
   linework.draw_contacts(edit canvas, section, sheet)
   linework.trace_bed_edges(edit canvas, section, sheet)
   linework.draw_surface(edit canvas, site, sheet)
+  if site.tunnel is some(tunnel) { linework.draw_tunnel(edit canvas, tunnel, sheet) }
   linework.draw_boreholes(edit canvas, site, sheet)
   linework.draw_faults(edit canvas, site, sheet)
   labels.draw(edit canvas, section, sheet)
-  margins.draw(edit canvas, sheet, site.title else "RQD section")
+  margins.draw(
+    edit canvas,
+    sheet,
+    site.title else "RQD section",
+    has_tunnel: site.tunnel is not none,
+  )
   canvas
 }

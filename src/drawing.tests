@@ -188,3 +188,65 @@ test "very wide, very tall and large pictures show their sites" {
   (seed, width, height) = each((101, 8000, 500), (102, 800, 8000), (103, 2801, 1753))
   _ = inspect(samples.broken(u64(seed)), width, height)
 }
+
+const tunnel_color = "0a2fe0"
+
+test "a tunnel is an outline, behind the columns" {
+  middle_hole = "borehole C 50 95\nformation 0 10 Till\nformation 10 40 Shale\nrun 10 40 0\n"
+  picture = Picture(graded + middle_hole + "tunnel 8 10 65 60 65 90 59")
+  for (chainage, elevation) in [(30, 65), (30, 73), (75, 62), (75, 70), (10, 69), (90, 63)] {
+    expect picture.color(chainage, elevation) == tunnel_color
+  }
+
+  expect [65, 69, 73].all(elevation => picture.color(50, elevation) == "d7302a")
+  expect picture.color(30, 69) == "d7302a"
+}
+
+test "a tunnel is drawn through open air, and left open where it's cut off" {
+  picture = Picture(graded + "tunnel 30 -20 97 120 97")
+  expect picture.color(80, 97) == tunnel_color
+  expect picture.color(80, 100) == "ffffff" and picture.color(100, 99) == "ffffff"
+}
+
+test "a tunnel that is a millimetre off the section isn't drawn" {
+  tunnel = each(
+    "8 -9 70 -0.001 70",
+    "8 100.001 95 109 95",
+    "8 0 100.001 100 100.001",
+    "8 0 41.999 100 41.999",
+  )
+  plot_end = "P6\n1600 1000\n255\n".size + 1600 * 900 * 3
+  expect Picture(graded + "tunnel {tunnel}").file[..plot_end] == Picture(graded).file[..plot_end]
+}
+
+test "the longest tunnel is drawn in its place on the shortest section" {
+  holes = "borehole A 0 0\nformation 0 0.002 Till\nborehole B 0.002 0\nformation 0 0.002 Till\n"
+  picture = Picture(holes + "tunnel 30 -50000 50000 50000 -50000")
+  expect picture.pixel(475, 307) == tunnel_color and picture.pixel(1125, 622) == tunnel_color
+  expect picture.pixel(475, 622) != tunnel_color
+}
+
+test "the legend has the tunnel only if the site does, and still has room for the longest note" {
+  holes = "borehole A 0 100000\nformation 0 1 Till\nborehole B 0.001 -100000\nformation 0 1 Till\n"
+  picture = Picture(holes + "tunnel 8 0 0 1 0")
+  expect picture.pixel(820, 964) == tunnel_color and Picture(holes).pixel(820, 964) != tunnel_color
+  expect every x in 1580..1600 {
+    every y in 950..980 { picture.pixel(x, y) == "ffffff" }
+  }
+}
+
+test "a tunnel adds its outline to the picture, and changes nothing else" {
+  set_time_limit(120s)
+  seed = each(0..12)
+  logged = samples.broken(u64(seed))
+  tunneled = Site { ..logged, tunnel: samples.tunnel_through(logged, u64(seed)) }
+  width = 800 + seed * 137 % 500
+  height = 500 + seed * 59 % 300
+  [without, picture] = [logged, tunneled].map(each_site => {
+    layout = Sheet(each_site, width, height)
+    Inspection(Section(each_site), layout, draw(Section(each_site), layout).to_ppm())
+  }) else panic("there are two")
+
+  picture.check_tunnel(without)
+  picture.check_no_run_is_hidden()
+}

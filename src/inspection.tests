@@ -391,3 +391,47 @@ pub fn Inspection.check_all(self) {
   @check_no_run_is_hidden()
   for hole in @site().boreholes { @check_column(hole) }
 }
+
+// The floor, the crown and the two ends, each from one position to another.
+fn Inspection.tunnel_edges(self) -> List<(Vec2, Vec2)> {
+  tunnel = @site().tunnel else panic("the site has a tunnel")
+  var edges = List<(Vec2, Vec2)>(), before: (Vec2, Vec2)? = none
+  for i, point in tunnel.floor {
+    floor = @position(Point { chainage: point.chainage, elevation: point.elevation })
+    crown =
+      @position(Point { chainage: point.chainage, elevation: point.elevation + tunnel.height })
+    if i == 0 or i == tunnel.floor.size - 1 { edges.push((floor, crown)) }
+    if before is some(last) { edges.extend([(last.0, floor), (last.1, crown)]) }
+    before = (floor, crown)
+  }
+
+  edges
+}
+
+fn Inspection.is_in_plot(self, at: Vec2, margin: F32) -> Bool {
+  box = @sheet.plot.grown(-margin)
+  box.left <= at.x <= box.right and box.top <= at.y <= box.bottom
+}
+
+// The outline shows all the way through the plot. Above the legend, no other pixel differs from
+// the picture of the same site without its tunnel.
+pub fn Inspection.check_tunnel(self, without: Inspection) {
+  edges = @tunnel_edges()
+  for (from, to) in edges {
+    for at in along(from, to).filter(at => @is_in_plot(at, margin: 1)) {
+      expect @shows(at, 0x0a2fe0) or @is_near_hole(at) or @is_under_fault_or_name(at)
+    }
+  }
+
+  reach = 1.5 * @sheet.unit + 0.6
+  for y in 0..whole(F64(@sheet.frame.bottom + 130 * @sheet.unit)) {
+    for x in 0..@sheet.width {
+      at = center_of(x, y)
+      if @color(at) == without.color(at) { continue }
+      expect @is_in_plot(at, margin: 0) and edges.any(((from, to)) => {
+        distance(at, from, to) < reach
+          and (at - from.mix(to, 0.5)).length() < (to - from).length() / 2 + reach
+      })
+    }
+  }
+}

@@ -1,4 +1,4 @@
-// Draws the lines over the colored ground: contacts, the surface, faults and boreholes.
+// Draws the lines over the colored ground: contacts, the surface, the tunnel, faults and boreholes.
 import shading { Vec2, vec2 }
 import ./blocks
 import ./canvas { Canvas, Rectangle, center_of }
@@ -7,7 +7,7 @@ import ./palette { Line }
 import ./rock_class { Rqd, classify }
 import ./section { Ground, Section }
 import ./sheet { Sheet }
-import ./site { Borehole, Fault, Formation, Point, Site }
+import ./site { Borehole, Fault, Formation, Point, Site, Tunnel }
 
 pub fn ground_under(section: Section, sheet: Sheet, at: Vec2) -> Ground {
   if sheet.point_at(at) is some(point) { section.ground_at(point) } else { :outside }
@@ -105,6 +105,17 @@ pub fn draw_surface(edit canvas: Canvas, site: Site, sheet: Sheet) {
   collars = site.boreholes.map(hole => sheet.position_of(hole.point_at(0)))
   for i in 1..collars.size {
     canvas.stroke(collars[i - 1], collars[i], Line.surface.width * sheet.unit, Line.surface.color)
+  }
+}
+
+// The outline is cut off at the plot's edge, and not even the width of its line goes past that.
+pub fn draw_tunnel(edit canvas: Canvas, tunnel: Tunnel, sheet: Sheet) {
+  width = Line.tunnel.width * sheet.unit
+  surroundings = sheet.plot.border(width)
+  corners = tunnel.corners()
+  for at, corner in corners {
+    (from, to) = sheet.clip(corner, corners[(at + 1) % corners.size]) else continue
+    canvas.stroke(from, to, width, Line.tunnel.color, behind: surroundings)
   }
 }
 

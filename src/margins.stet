@@ -7,7 +7,7 @@ import ./rock_class { RockClass }
 import ./sheet { Sheet }
 import ./site { metres_text }
 
-pub fn draw(edit canvas: Canvas, sheet: Sheet, title: Str) {
+pub fn draw(edit canvas: Canvas, sheet: Sheet, title: Str, has_tunnel: Bool) {
   canvas.outline(sheet.frame, sheet.unit, ink)
 
   // A long title is made smaller, so that all of it shows.
@@ -18,7 +18,7 @@ pub fn draw(edit canvas: Canvas, sheet: Sheet, title: Str) {
   draw_chainages(edit canvas, sheet)
   draw_levels(edit canvas, sheet)
   draw_classes(edit canvas, sheet)
-  draw_lines(edit canvas, sheet)
+  draw_lines(edit canvas, sheet, has_tunnel)
 }
 
 fn note(edit canvas: Canvas, sheet: Sheet, text: Str, x: F32, y: F32, align: Align) {
@@ -95,16 +95,19 @@ fn draw_swatch(edit canvas: Canvas, sheet: Sheet, column: Int, fill: Fill, name:
   note(edit canvas, sheet, detail, left + 56 * unit, top + 28 * unit, :left)
 }
 
-fn draw_lines(edit canvas: Canvas, sheet: Sheet) {
+fn draw_lines(edit canvas: Canvas, sheet: Sheet, has_tunnel: Bool) {
   unit = sheet.unit
   y = sheet.frame.bottom + 144 * unit
-  for column, line in Line.all {
+  lines = Line.all.filter(line => has_tunnel or line != :tunnel)
+  for column, line in lines {
     left = legend_x(sheet, column)
     canvas.stroke(vec2(left, y), vec2(left + 44 * unit, y), line.width * unit, line.color)
     note(edit canvas, sheet, line.title, left + 56 * unit, y, :left)
   }
 
-  note(edit canvas, sheet, scale_note(sheet), legend_x(sheet, Line.all.size), y, :left)
+  // The tunnel's entry gets less than a whole column, so that the longest note still fits.
+  x = legend_x(sheet, lines.size) - if has_tunnel { 60 * unit } else { 0 }
+  note(edit canvas, sheet, scale_note(sheet), x, y, :left)
 }
 
 fn scale_note(sheet: Sheet) -> Text {

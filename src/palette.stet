@@ -25,6 +25,7 @@ pub table Line | title: Str       | width: F32 | color: Rgb {
   surface      | "Ground surface" | 3          | srgb(0x5b3a1a)
   contact      | "Contact"        | 2          | ink
   fault        | "Fault"          | 4.5        | srgb(0x76107e)
+  tunnel       | "Tunnel"         | 3          | srgb(0x0a2fe0)
 }
 
 pub type Fill = blank | hatched | solid(RockClass)

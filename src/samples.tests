@@ -1,6 +1,6 @@
 // Makes up sites for the tests. A seed always gives the same site.
 import random { Rng }
-import ./site { Site, metres_text }
+import ./site { FloorPoint, Site, Tunnel, metres_text }
 import ./site_file
 
 // Every hole has the same beds in the same order, and there are no faults. So each contact is known
@@ -33,6 +33,27 @@ pub fn crowded(seed: u64) -> Site {
   }
 
   site_file.parse(text) catch e { panic("a sample is valid, but: {e.message}") }
+}
+
+// A tunnel of up to five legs, which may run off any side of the section.
+pub fn tunnel_through(logs: Site, seed: u64) -> Tunnel {
+  var rng = random.new(seed)
+  first = logs.boreholes[0]
+  length = logs.boreholes[logs.boreholes.size - 1].chainage - first.chainage
+  depth = first.collar - logs.lowest_end()
+  count = rng.between(2, 6)
+  var chainage = first.chainage + rng.between(-length / 4, length / 4)
+  floor = List.filled_by(count, _ => {
+    point = FloorPoint {
+      chainage,
+      elevation: first.collar - rng.between(-depth / 4, depth * 5 / 4),
+    }
+
+    chainage += rng.between(1, 2 * length / count)
+    point
+  })
+
+  Tunnel { height: rng.between(1, min(depth / 2, 30_000)), floor }
 }
 
 // These are in millimetres. A hole is about `depth` deep, and `spacing` from the next.

@@ -68,3 +68,30 @@ pub fn Sheet.point_at(self, at: Vec2) -> Point? {
   down = (F64(at.y - @plot.top) / @vertical_scale()).round().to_int() else panic("it's finite")
   Point { chainage: @first_chainage + along, elevation: @highest - down }
 }
+
+// The part of a straight line that is in the plot. Its ends may be too far off for an F32, so it's
+// cut while it's still in millimetres.
+pub fn Sheet.clip(self, from: Point, to: Point) -> (Vec2, Vec2)? {
+  across = try part_within(from.chainage, to.chainage, @first_chainage, @last_chainage)
+  down = try part_within(from.elevation, to.elevation, @lowest, @highest)
+  start = max(across.0, down.0)
+  end = min(across.1, down.1)
+  if start > end { return none }
+  (@position_between(from, to, start), @position_between(from, to, end))
+}
+
+// How far along the way from one length to another it enters a range and leaves it, from 0 to 1.
+fn part_within(from: Int, to: Int, low: Int, high: Int) -> (F64, F64)? {
+  if max(from, to) < low or min(from, to) > high { return none }
+  if from == to { return (0, 1) }
+  (
+    F64(from.clamp(low, high) - from) / F64(to - from),
+    F64(to.clamp(low, high) - from) / F64(to - from),
+  )
+}
+
+fn Sheet.position_between(self, from: Point, to: Point, part: F64) -> Vec2 {
+  along = F64(from.chainage - @first_chainage) + part * F64(to.chainage - from.chainage)
+  down = F64(@highest - from.elevation) + part * F64(from.elevation - to.elevation)
+  vec2(@plot.left + F32(along * @horizontal_scale()), @plot.top + F32(down * @vertical_scale()))
+}

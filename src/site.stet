@@ -12,8 +12,9 @@ pub type Metres = Decimal(3)
 // A position in Site.formation_names.
 pub type Formation = distinct Int
 
-// A point may be as low as the deepest hole under the lowest collar.
-pub data Point { chainage: Chainage, elevation: Int } where -200_000_000 <= elevation <= 100_000_000
+// A point may be as low as the deepest hole under the lowest collar, and as high as the crown of
+// the tallest tunnel on the highest floor.
+pub data Point { chainage: Chainage, elevation: Int } where -200_000_000 <= elevation <= 100_030_000
 
 pub data Span { top: Depth, bottom: Depth } where top < bottom
 pub data Interval { span: Span, formation: Formation }
@@ -128,4 +129,13 @@ pub fn Borehole.depth(self) -> Depth {
 
 pub fn Borehole.point_at(self, depth: Depth) -> Point {
   Point { chainage: @chainage, elevation: @collar - depth }
+}
+
+// The corners of the tunnel's outline: along the floor, and then back along the crown.
+pub fn Tunnel.corners(self) -> List<Point> {
+  @floor.map(point => point.raised(0)) + @floor.reversed().map(point => point.raised(@height))
+}
+
+fn FloorPoint.raised(self, by: Int) -> Point {
+  Point { chainage: @chainage, elevation: @elevation + by }
 }
