@@ -114,3 +114,11 @@ test "warns of runs before faults" with scenarios {
     + "it isn't within one logged formation\n"
   expect_picture("fault F1 0 0 0 1\n" + valley + "run 20 21 5", stderr: left_out + misses("F1"))
 }
+
+const runs_off =
+  "rqd-section: warning: the tunnel runs off the section, so not all of it is drawn\n"
+
+test "warns of the tunnel last" with scenarios {
+  text = "tunnel 8 12200 70 12600 70\nfault F1 0 0 0 1\n" + valley
+  expect_picture(text, stderr: misses("F1") + runs_off)
+}

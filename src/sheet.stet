@@ -37,7 +37,7 @@ pub fn Sheet.new(site: Site, width: Width, height: Height) -> Sheet {
     plot: Rectangle { ..frame.grown(-(40 * unit).round()), top: frame.top + (70 * unit).round() },
     first_chainage: holes[0].chainage,
     last_chainage: holes[holes.size - 1].chainage,
-    highest: holes.map(hole => hole.collar).max() else panic("a site has boreholes"),
+    highest: site.highest_collar(),
     lowest: site.lowest_end(),
   }
 }

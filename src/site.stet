@@ -109,6 +109,10 @@ pub fn Span.overlaps(self, other: Span) -> Bool { @top < other.bottom and other.
 
 pub fn Site.formation_name(self, formation: Formation) -> Str { @formation_names[Int(formation)] }
 
+pub fn Site.highest_collar(self) -> Int {
+  @boreholes.map(hole => hole.collar).max() else panic("a site has boreholes")
+}
+
 // The elevation of the lowest hole's end, which is where the section stops.
 pub fn Site.lowest_end(self) -> Int {
   claim every hole in @boreholes { result <= hole.collar - hole.depth() }

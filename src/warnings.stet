@@ -3,13 +3,27 @@ part proofs/warnings
 
 import ./blocks { offset }
 import ./section { Section, level_of, panel_at }
-import ./site { Fault, Point, Site }
+import ./site { Fault, Point, Site, Tunnel }
 
 pub fn about(section: Section) -> List<Text> {
   logs = section.cores.site
   missed = logs.faults.filter(fault => misses(logs, fault))
-  section.cores.warnings()
+  var lines = section.cores.warnings()
     + missed.map(fault => "fault {fault.name} misses the section, so it isn't drawn")
+  if logs.tunnel is some(tunnel) and runs_off(logs, tunnel) {
+    lines.push("the tunnel runs off the section, so not all of it is drawn")
+  }
+
+  lines
+}
+
+// The outline is straight between its corners, so it's all in the plot just if they are.
+fn runs_off(logs: Site, tunnel: Tunnel) -> Bool {
+  highest = logs.highest_collar()
+  lowest = logs.lowest_end()
+  tunnel.corners().any(corner => {
+    panel_at(logs.boreholes, corner.chainage) is none or not (lowest <= corner.elevation <= highest)
+  })
 }
 
 // The ground lies between the outer holes, from the surface down to the level of the lowest hole's

@@ -91,3 +91,17 @@ test "the largest lengths don't overflow" {
   expect about(Section(site_file.parse(logs)))
     == ["fault Over misses the section, so it isn't drawn"]
 }
+
+test "a tunnel that reaches the plot's edge isn't warned of, and one a millimetre past it is" {
+  logs = "borehole A 0 9\nformation 0 5 Tuff\nborehole B 9 7\nformation 0 7 Tuff\ntunnel "
+  (within, past) = each(
+    ("1 0 5 8 5", "1 -0.001 5 8 5"),
+    ("1 1 5 9 5", "1 1 5 9.001 5"),
+    ("2 1 5 7 7 8 5", "2 1 5 7 7.001 8 5"),
+    ("2 1 5 2 0 8 5", "2 1 5 2 -0.001 8 5"),
+    ("9 0 0 9 0", "30 -1 -1 10 100000"),
+  )
+  expect about(Section(site_file.parse(logs + within))) == []
+  expect about(Section(site_file.parse(logs + past)))
+    == ["the tunnel runs off the section, so not all of it is drawn"]
+}
