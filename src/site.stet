@@ -140,6 +140,6 @@ pub fn Tunnel.corners(self) -> List<Point> {
   @floor.map(point => point.raised(0)) + @floor.reversed().map(point => point.raised(@height))
 }
 
-fn FloorPoint.raised(self, by: Int) -> Point {
+pub fn FloorPoint.raised(self, by: Int) -> Point {
   Point { chainage: @chainage, elevation: @elevation + by }
 }

@@ -1,0 +1,62 @@
+// Cuts the tunnel into the slices that its schedule is made of.
+import ./blocks { offset }
+import ./site { Chainage, Fault, FloorPoint, Point, Tunnel, TunnelHeight }
+
+const metre = 1000
+const centimetre = 10
+
+// A straight length of the tunnel, from one of its floor's points to the next.
+pub data Leg { start: FloorPoint, end: FloorPoint, height: TunnelHeight }
+
+// The part of a leg between two chainages, from the floor to the crown.
+pub data TunnelSlice { leg: Leg, from: Chainage, to: Chainage }
+  where leg.start.chainage <= from < to <= leg.end.chainage
+
+// There's a cut at every whole metre, and at each of the floor's points.
+pub fn slices_of(tunnel: Tunnel) -> List<TunnelSlice> {
+  var slices = List<TunnelSlice>()
+  for i in 1..tunnel.floor.size {
+    leg = Leg { start: tunnel.floor[i - 1], end: tunnel.floor[i], height: tunnel.height }
+    var from = leg.start.chainage
+    while from < leg.end.chainage {
+      to = min((from.floor_div(metre) + 1) * metre, leg.end.chainage)
+      slices.push(TunnelSlice { leg, from, to })
+      from = to
+    }
+  }
+
+  slices
+}
+
+pub fn TunnelSlice.middle(self) -> Chainage { (@from + @to).floor_div(2) }
+
+// The points that the slice is judged at. They're on the vertical at its middle: at the floor, at
+// every centimetre up from there, and at the crown.
+pub fn TunnelSlice.points(self) -> List<Point> {
+  Leg { start, end, height } = @leg
+  chainage = @middle()
+  rise = (end.elevation - start.elevation) * (chainage - start.chainage)
+  floor = start.elevation + rise.floor_div(end.chainage - start.chainage)
+  List.filled_by(height.ceil_div(centimetre) + 1, step => Point {
+    chainage,
+    elevation: floor + min(step * centimetre, height),
+  })
+}
+
+// A fault is straight, so it misses the slice just if all four corners are on one side of it.
+pub fn TunnelSlice.touches(self, fault: Fault) -> Bool {
+  corners = [
+    @leg.offset_at(fault, @from, 0),
+    @leg.offset_at(fault, @to, 0),
+    @leg.offset_at(fault, @from, @leg.height),
+    @leg.offset_at(fault, @to, @leg.height),
+  ]
+  corners.any(corner => corner <= 0) and corners.any(corner => corner >= 0)
+}
+
+// A sloping floor passes between whole millimetres, so this is multiplied by the leg's length to
+// keep it exact.
+fn Leg.offset_at(self, fault: Fault, chainage: Int, above_floor: Int) -> i128 {
+  i128(offset(fault, @start.raised(above_floor))) * (@end.chainage - chainage)
+    + i128(offset(fault, @end.raised(above_floor))) * (chainage - @start.chainage)
+}
