@@ -1,0 +1,92 @@
+// Works out which stretches of the tunnel lie in each class.
+import parallel
+import ./blocks
+import ./rock_class { RockClass, Rqd, classify }
+import ./section { Section, panel_at }
+import ./site { Chainage, Formation, Point, Tunnel }
+import ./slicing { TunnelSlice, slices_of }
+
+pub type Rating = rock(RockClass) | unknown | open_air
+
+// One or more slices in a row. The formations and the faults are in the site file's order.
+pub data Stretch {
+  from: Chainage,
+  to: Chainage,
+  rating: Rating,
+  lowest_rqd: Rqd? = none,
+  formations: List<Formation> = [],
+  faults: List<Text> = [],
+}
+
+pub fn stretches_of(section: Section, tunnel: Tunnel) -> List<Stretch> {
+  joined(parallel.map(slices_of(tunnel), slice => judge(section, slice)))
+}
+
+fn judge(section: Section, slice: TunnelSlice) -> Stretch {
+  logs = section.cores.site
+  TunnelSlice { from, to, .. } = slice
+  faults = logs.faults.filter(fault => slice.touches(fault)).map(fault => fault.name)
+  if panel_at(logs.boreholes, slice.middle()) is none {
+    return Stretch { from, to, rating: :unknown, faults }
+  }
+
+  Findings { has_ground, has_hatching, lowest_rqd, formations } = survey(section, slice.points())
+  if not has_ground { return Stretch { from, to, rating: :open_air } }
+  rating: Rating = match lowest_rqd {
+    some(rqd) if not has_hatching => :rock(classify(rqd))
+    else => :unknown
+  }
+
+  Stretch { from, to, rating, lowest_rqd, formations: formations.sorted_by(f => Int(f)), faults }
+}
+
+// What is at some points. One that is exactly on a fault is ground, but isn't counted as hatched.
+data Findings {
+  has_ground: Bool = false,
+  has_hatching: Bool = false,
+  lowest_rqd: Rqd? = none,
+  formations: List<Formation> = [],
+}
+
+fn survey(section: Section, points: [Point]) -> Findings {
+  var found = Findings {}
+  for point in points {
+    match section.ground_at(point) {
+      :outside => continue
+      :unknown => if blocks.block_at(section.cores.site.faults, point) is not none {
+        found.has_hatching = true
+      }
+      :known(formation, estimate) => {
+        found.formations.push_unique(formation)
+        found.lowest_rqd = lower(found.lowest_rqd, estimate?.rqd)
+        if estimate is none { found.has_hatching = true }
+      }
+    }
+
+    found.has_ground = true
+  }
+
+  found
+}
+
+fn lower(a: Rqd?, b: Rqd?) -> Rqd? {
+  if a is some(first) and b is some(second) { min(first, second) } else { a else b }
+}
+
+fn joined(slices: [Stretch]) -> List<Stretch> {
+  var stretches = List<Stretch>()
+  for next in slices {
+    if edit stretches.last() is some(last) and last.is_like(next) {
+      last.to = next.to
+      last.lowest_rqd = lower(last.lowest_rqd, next.lowest_rqd)
+    } else {
+      stretches.push(next)
+    }
+  }
+
+  stretches
+}
+
+fn Stretch.is_like(self, other: Stretch) -> Bool {
+  @rating == other.rating and @formations == other.formations and @faults == other.faults
+}
