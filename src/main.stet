@@ -2,6 +2,8 @@ import cli
 import io
 import system
 import ./drawing
+import ./schedule
+import ./schedule_text
 import ./section { Section }
 import ./sheet { Height, Sheet, Width }
 import ./site_file
@@ -21,6 +23,7 @@ data Options {
   picture: cli.File,      // the PPM file to save
   width: Width = 1600,    // in pixels
   height: Height = 1000,  // in pixels
+  schedule: Bool,         // print how much of the tunnel is in each class, and where
 }
 
 Options is cli.Cli { site as "SITE", picture as "PICTURE" }
@@ -37,6 +40,9 @@ type Failure { exit: Exit, message: Text }
 claim before io.save_or_print(_, _) { site_file.parse returned _ }
 claim never uses files except [io.read_text, io.is_same_file, io.save_or_print]
 
+// The schedule is printed only once the picture is saved.
+claim before io.write_stdout(_) { io.save_or_print returned _ }
+
 fn run(options: Options) {
   text = read_site(options) catch io.Error(e) {
     fail Failure { exit: :cannot_start, message: "{e}" }
@@ -47,11 +53,23 @@ fn run(options: Options) {
     fail Failure { exit: :invalid_site, message: "{place}: {e.message}" }
   }
 
+  if options.schedule and logged.tunnel is none {
+    fail Failure {
+      exit: :invalid_site,
+      message: "{options.site.text()}: --schedule needs a tunnel",
+    }
+  }
+
   layout = Sheet(logged, options.width, options.height)
   model = Section(logged)
   for warning in warnings.about(model) { io.print_error("rqd-section: warning: {warning}") }
 
   save(options.picture.path(), drawing.draw(model, layout).to_ppm())
+  if options.schedule and logged.tunnel is some(tunnel) {
+    io.write_stdout(schedule_text.write(logged, schedule.stretches_of(model, tunnel))) catch e {
+      fail Failure { exit: :not_saved, message: "the schedule couldn't be printed: {e}" }
+    }
+  }
 }
 
 fn save(path: Path, file: [u8]) {

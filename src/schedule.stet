@@ -8,6 +8,17 @@ import ./slicing { TunnelSlice, slices_of }
 
 pub type Rating = rock(RockClass) | unknown | open_air
 
+// These are in the order of the totals.
+pub const ratings: List<Rating> = [
+  :rock(:very_poor),
+  :rock(:poor),
+  :rock(:fair),
+  :rock(:good),
+  :rock(:excellent),
+  :unknown,
+  :open_air,
+]
+
 // One or more slices in a row. The formations and the faults are in the site file's order.
 pub data Stretch {
   from: Chainage,
@@ -21,6 +32,12 @@ pub data Stretch {
 pub fn stretches_of(section: Section, tunnel: Tunnel) -> List<Stretch> {
   joined(parallel.map(slices_of(tunnel), slice => judge(section, slice)))
 }
+
+pub fn total_length(stretches: [Stretch], rating: Rating) -> Int {
+  stretches.sum(stretch => if stretch.rating == rating { stretch.length() } else { 0 })
+}
+
+pub fn Stretch.length(self) -> Int { @to - @from }
 
 fn judge(section: Section, slice: TunnelSlice) -> Stretch {
   logs = section.cores.site
