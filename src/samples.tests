@@ -56,6 +56,39 @@ pub fn tunnel_through(logs: Site, seed: u64) -> Tunnel {
   Tunnel { height: rng.between(1, min(depth / 2, 30_000)), floor }
 }
 
+// The text of a site that is a few metres long, with a tunnel. Nearly all of it is on a coarse
+// grid, so the tunnel's points and corners often fall just on a fault, a contact or the surface.
+pub fn small_with_tunnel(seed: u64) -> Text {
+  var rng = random.new(seed)
+  var text = "", chainage = -500 * rng.below(8)
+  for i in 0..rng.between(2, 4) {
+    text += "borehole H{i} {metres_text(chainage)} {metres_text(100 * rng.below(4))}\n"
+    for top in 0..rng.between(600, 1200) by 200 {
+      span = "{metres_text(top)} {metres_text(top + 200)}"
+      if top == 0 or rng.chance(0.95) { text += "formation {span} Rock {rng.below(3)}\n" }
+      if rng.chance(0.9) { text += "run {span} {min(rng.below(130), 100)}\n" }
+    }
+
+    chainage += 500 * rng.between(2, 12)
+  }
+
+  for i in 0..rng.below(3) {
+    x = 500 * rng.between(-8, 16)
+    y = 100 * rng.between(-8, 3)
+    (across, up) = [(0, 100), (500, 0), (500, 100), (-1500, 700)][rng.below(4)]
+    text += "fault F{9 - i} {[x, y, x + across, y + up].map(metres_text).join(" ")}\n"
+  }
+
+  text += "tunnel {metres_text([1, 100, 200, 255][rng.below(4)])}"
+  chainage = 250 * rng.between(-16, 4)
+  for _ in 0..rng.between(2, 5) {
+    text += " {metres_text(chainage)} {metres_text(100 * rng.between(-8, 4))}"
+    chainage += if rng.chance(0.2) { rng.between(1, 3) } else { 250 * rng.between(1, 20) }
+  }
+
+  text
+}
+
 // These are in millimetres. A hole is about `depth` deep, and `spacing` from the next.
 data Extent { chainage: Int, elevation: Int, spacing: Int, depth: Int }
 

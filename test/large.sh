@@ -1,5 +1,6 @@
 #!/bin/sh
-# Draws a long tunnel at poster size: 60 boreholes, 24,000 runs and 25 faults.
+# Draws a long tunnel at poster size: 60 boreholes, 24,000 runs and 25 faults. Then it
+# schedules 10 km of that tunnel, 10 m high.
 set -eu
 
 awk 'BEGIN {
@@ -13,3 +14,11 @@ awk 'BEGIN {
 "$PROGRAM" site out.ppm --width 4000 --height 2000 2> warnings
 [ "$(wc -c < out.ppm)" -eq $((17 + 4000 * 2000 * 3)) ]
 [ "$(grep -cv 'it crosses a fault' warnings)" -eq 0 ]
+
+# The rows go from end to end without a gap, and the totals add up to the same length.
+echo 'tunnel 10 500 600 5000.25 640 10500 590' >> site
+"$PROGRAM" site out.ppm --width 800 --height 500 --schedule > schedule 2> warnings
+awk -F '\t' 'BEGIN { end = 500 }
+  NF == 7 && NR > 1 { if ($1 != end) gaps++; end = $2 }
+  NF == 2 { total += $2 }
+  END { exit !(gaps == 0 && end == 10500 && total == 10000) }' schedule
