@@ -1,4 +1,6 @@
 // Works out which stretches of the tunnel lie in each class.
+part proofs/schedule
+
 import parallel
 import ./blocks
 import ./rock_class { RockClass, Rqd, classify }
@@ -29,17 +31,45 @@ pub data Stretch {
   faults: List<Text> = [],
 }
 
+// The stretches go from one chainage to the other, with no gap or overlap.
+spec fn covers(stretches: [Stretch], from: Int, to: Int) -> Bool {
+  if stretches.is_empty() { return from == to }
+  stretches[0].from == from
+    and stretches[stretches.size - 1].to == to
+    and (every stretch in stretches { stretch.from < stretch.to })
+    and every i in 1..stretches.size { stretches[i - 1].to == stretches[i].from }
+}
+
+spec fn length_in(stretches: [Stretch], rating: Rating) -> Int {
+  stretches.sum(stretch => if stretch.rating == rating { stretch.to - stretch.from } else { 0 })
+}
+
+spec fn sum_of_totals(stretches: [Stretch]) -> Int {
+  ratings.sum(rating => length_in(stretches, rating))
+}
+
 pub fn stretches_of(section: Section, tunnel: Tunnel) -> List<Stretch> {
-  joined(parallel.map(slices_of(tunnel), slice => judge(section, slice)))
+  spec first = tunnel.floor[0].chainage
+  spec last = tunnel.floor[tunnel.floor.size - 1].chainage
+  claim covers(result, first, last)
+  claim sum_of_totals(result) == last - first
+
+  stretches = joined(parallel.map(slices_of(tunnel), slice => judge(section, slice)))
+  proof totals_add_up(stretches, first, last)
+  stretches
 }
 
 pub fn total_length(stretches: [Stretch], rating: Rating) -> Int {
+  claim result == length_in(stretches, rating)
+
   stretches.sum(stretch => if stretch.rating == rating { stretch.length() } else { 0 })
 }
 
 pub fn Stretch.length(self) -> Int { @to - @from }
 
 fn judge(section: Section, slice: TunnelSlice) -> Stretch {
+  claim result.from == slice.from and result.to == slice.to
+
   logs = section.cores.site
   TunnelSlice { from, to, .. } = slice
   faults = logs.faults.filter(fault => slice.touches(fault)).map(fault => fault.name)
@@ -91,8 +121,15 @@ fn lower(a: Rqd?, b: Rqd?) -> Rqd? {
 }
 
 fn joined(slices: [Stretch]) -> List<Stretch> {
+  proved require not slices.is_empty()
+    and covers(slices, slices[0].from, slices[slices.size - 1].to)
+  claim covers(result, slices[0].from, slices[slices.size - 1].to)
+
   var stretches = List<Stretch>()
-  for next in slices {
+  for at, next in slices {
+    invariant stretches.is_empty() == (at == 0)
+    invariant if at > 0 { covers(stretches, slices[0].from, slices[at - 1].to) }
+
     if edit stretches.last() is some(last) and last.is_like(next) {
       last.to = next.to
       last.lowest_rqd = lower(last.lowest_rqd, next.lowest_rqd)

@@ -12,13 +12,38 @@ pub data Leg { start: FloorPoint, end: FloorPoint, height: TunnelHeight }
 pub data TunnelSlice { leg: Leg, from: Chainage, to: Chainage }
   where leg.start.chainage <= from < to <= leg.end.chainage
 
+// The slices go from one chainage to the other, with no gap or overlap.
+pub spec fn covers(slices: [TunnelSlice], from: Int, to: Int) -> Bool {
+  if slices.is_empty() { return from == to }
+  slices[0].from == from
+    and slices[slices.size - 1].to == to
+    and every i in 1..slices.size { slices[i - 1].to == slices[i].from }
+}
+
+// The slice is on one of the tunnel's legs and within one metre, and goes to the end of either.
+spec fn is_cut_from(tunnel: Tunnel, slice: TunnelSlice) -> Bool {
+  slice.leg.height == tunnel.height
+    and (any i in 1..tunnel.floor.size {
+      slice.leg.start == tunnel.floor[i - 1] and slice.leg.end == tunnel.floor[i]
+    })
+    and slice.from.floor_div(1000) == (slice.to - 1).floor_div(1000)
+    and (slice.to % 1000 == 0 or slice.to == slice.leg.end.chainage)
+}
+
 // There's a cut at every whole metre, and at each of the floor's points.
 pub fn slices_of(tunnel: Tunnel) -> List<TunnelSlice> {
+  claim covers(result, tunnel.floor[0].chainage, tunnel.floor[tunnel.floor.size - 1].chainage)
+  claim every slice in result { is_cut_from(tunnel, slice) }
+
   var slices = List<TunnelSlice>()
   for i in 1..tunnel.floor.size {
+    invariant covers(slices, tunnel.floor[0].chainage, tunnel.floor[i - 1].chainage)
+
     leg = Leg { start: tunnel.floor[i - 1], end: tunnel.floor[i], height: tunnel.height }
     var from = leg.start.chainage
     while from < leg.end.chainage {
+      invariant from <= leg.end.chainage and covers(slices, tunnel.floor[0].chainage, from)
+
       to = min((from.floor_div(metre) + 1) * metre, leg.end.chainage)
       slices.push(TunnelSlice { leg, from, to })
       from = to
