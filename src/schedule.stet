@@ -3,6 +3,7 @@ part proofs/schedule
 
 import parallel
 import ./blocks
+import ./palette { Fill }
 import ./rock_class { RockClass, Rqd, classify }
 import ./section { Section, panel_at }
 import ./site { Chainage, Formation, Point, Tunnel }
@@ -48,11 +49,61 @@ spec fn sum_of_totals(stretches: [Stretch]) -> Int {
   ratings.sum(rating => length_in(stretches, rating))
 }
 
+spec fn fill_at(section: Section, point: Point) -> Fill {
+  palette.fill_for(section.ground_at(point))
+}
+
+// A point counts unless it's outside the ground or exactly on a fault.
+spec fn counts(section: Section, point: Point) -> Bool {
+  fill_at(section, point) is not :blank
+    and every fault in section.cores.site.faults { blocks.offset(fault, point) != 0 }
+}
+
+// The rule for a slice, in terms of how the picture fills each of its points.
+spec fn is_rated(section: Section, slice: TunnelSlice, rating: Rating) -> Bool {
+  points = slice.points()
+  is_open_air = panel_at(section.cores.site.boreholes, slice.middle()) is not none
+    and every point in points { fill_at(section, point) is :blank }
+  match rating {
+    :open_air => is_open_air
+    :unknown => not is_open_air
+      and ((every point in points { not counts(section, point) }) or any point in points {
+        counts(section, point) and fill_at(section, point) is :hatched
+      })
+    :rock(class) => (any point in points { fill_at(section, point) == :solid(class) })
+      and every point in points {
+        if counts(section, point) {
+          fill_at(section, point) is :solid(shown) and Int(class) <= Int(shown)
+        }
+      }
+  }
+}
+
 pub fn stretches_of(section: Section, tunnel: Tunnel) -> List<Stretch> {
   spec first = tunnel.floor[0].chainage
   spec last = tunnel.floor[tunnel.floor.size - 1].chainage
   claim covers(result, first, last)
   claim sum_of_totals(result) == last - first
+  claim every stretch in result {
+    every slice in slices_of(tunnel) {
+      if stretch.from < slice.to and slice.from < stretch.to {
+        is_rated(section, slice, stretch.rating)
+      }
+    }
+  }
+
+  // The harm to prevent: ground that is poorer than the schedule says, or that nothing is known of.
+  claim every stretch in result {
+    every slice in slices_of(tunnel) {
+      every point in slice.points() {
+        if stretch.from <= point.chainage < stretch.to
+            and stretch.rating is :rock(class)
+            and counts(section, point) {
+          section.ground_at(point) is :known(_, some(found)) and found.rqd >= class.lowest
+        }
+      }
+    }
+  }
 
   stretches = joined(parallel.map(slices_of(tunnel), slice => judge(section, slice)))
   proof totals_add_up(stretches, first, last)
@@ -69,6 +120,7 @@ pub fn Stretch.length(self) -> Int { @to - @from }
 
 fn judge(section: Section, slice: TunnelSlice) -> Stretch {
   claim result.from == slice.from and result.to == slice.to
+  claim is_rated(section, slice, result.rating)
 
   logs = section.cores.site
   TunnelSlice { from, to, .. } = slice
@@ -95,9 +147,30 @@ data Findings {
   formations: List<Formation> = [],
 }
 
+spec fn are_findings(section: Section, points: [Point], found: Findings) -> Bool {
+  found.has_ground == (any point in points { fill_at(section, point) is not :blank })
+    and found.has_hatching == (any point in points {
+      counts(section, point) and fill_at(section, point) is :hatched
+    })
+    and (every point in points {
+      if section.ground_at(point) is :known(_, some(here)) {
+        found.lowest_rqd is some(rqd) and rqd <= here.rqd
+      }
+    })
+    and if found.lowest_rqd is some(rqd) {
+      any point in points {
+        section.ground_at(point) is :known(_, some(here)) and here.rqd == rqd
+      }
+    }
+}
+
 fn survey(section: Section, points: [Point]) -> Findings {
+  claim are_findings(section, points, result)
+
   var found = Findings {}
-  for point in points {
+  for at, point in points {
+    invariant are_findings(section, points[..at], found)
+
     match section.ground_at(point) {
       :outside => continue
       :unknown => if blocks.block_at(section.cores.site.faults, point) is not none {
@@ -120,15 +193,27 @@ fn lower(a: Rqd?, b: Rqd?) -> Rqd? {
   if a is some(first) and b is some(second) { min(first, second) } else { a else b }
 }
 
+spec fn keeps_ratings(stretches: [Stretch], slices: [Stretch]) -> Bool {
+  every stretch in stretches {
+    every slice in slices {
+      if stretch.from < slice.to and slice.from < stretch.to { stretch.rating == slice.rating }
+    }
+  }
+}
+
 fn joined(slices: [Stretch]) -> List<Stretch> {
   proved require not slices.is_empty()
     and covers(slices, slices[0].from, slices[slices.size - 1].to)
   claim covers(result, slices[0].from, slices[slices.size - 1].to)
+  claim keeps_ratings(result, slices)
 
   var stretches = List<Stretch>()
   for at, next in slices {
     invariant stretches.is_empty() == (at == 0)
     invariant if at > 0 { covers(stretches, slices[0].from, slices[at - 1].to) }
+    invariant every stretch in stretches { at > 0 and stretch.to <= slices[at - 1].to }
+    invariant every slice in slices[..at] { slice.to <= slices[at - 1].to }
+    invariant keeps_ratings(stretches, slices[..at])
 
     if edit stretches.last() is some(last) and last.is_like(next) {
       last.to = next.to

@@ -53,11 +53,24 @@ pub fn slices_of(tunnel: Tunnel) -> List<TunnelSlice> {
   slices
 }
 
-pub fn TunnelSlice.middle(self) -> Chainage { (@from + @to).floor_div(2) }
+pub fn TunnelSlice.middle(self) -> Chainage {
+  claim 0 <= (@to - result) - (result - @from) <= 1
+
+  (@from + @to).floor_div(2)
+}
 
 // The points that the slice is judged at. They're on the vertical at its middle: at the floor, at
 // every centimetre up from there, and at the crown.
 pub fn TunnelSlice.points(self) -> List<Point> {
+  spec length = @leg.end.chainage - @leg.start.chainage
+  spec exact_floor = @leg.start.elevation * (@leg.end.chainage - @middle())
+    + @leg.end.elevation * (@middle() - @leg.start.chainage)
+  claim every point in result { point.chainage == @middle() }
+  claim result.size >= 2 and 0 <= exact_floor - result[0].elevation * length < length
+  claim every i in 1..result.size - 1 { result[i].elevation == result[0].elevation + 10 * i }
+  claim result[result.size - 1].elevation == result[0].elevation + @leg.height
+  claim 0 < result[result.size - 1].elevation - result[result.size - 2].elevation <= 10
+
   Leg { start, end, height } = @leg
   chainage = @middle()
   rise = (end.elevation - start.elevation) * (chainage - start.chainage)
