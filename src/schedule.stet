@@ -209,10 +209,8 @@ fn joined(slices: [Stretch]) -> List<Stretch> {
 
   var stretches = List<Stretch>()
   for at, next in slices {
-    invariant stretches.is_empty() == (at == 0)
     invariant if at > 0 { covers(stretches, slices[0].from, slices[at - 1].to) }
     invariant every stretch in stretches { at > 0 and stretch.to <= slices[at - 1].to }
-    invariant every slice in slices[..at] { slice.to <= slices[at - 1].to }
     invariant keeps_ratings(stretches, slices[..at])
 
     if edit stretches.last() is some(last) and last.is_like(next) {

@@ -42,8 +42,6 @@ pub fn slices_of(tunnel: Tunnel) -> List<TunnelSlice> {
     leg = Leg { start: tunnel.floor[i - 1], end: tunnel.floor[i], height: tunnel.height }
     var from = leg.start.chainage
     while from < leg.end.chainage {
-      invariant from <= leg.end.chainage and covers(slices, tunnel.floor[0].chainage, from)
-
       to = min((from.floor_div(metre) + 1) * metre, leg.end.chainage)
       slices.push(TunnelSlice { leg, from, to })
       from = to

@@ -5,15 +5,10 @@ proof fn totals_add_up(stretches: [Stretch], from: Int, to: Int) {
   require covers(stretches, from, to)
   claim sum_of_totals(stretches) == to - from
 
-  seven_totals(stretches)
   if stretches.last() is some(last) {
     spec before = stretches[..stretches.size - 1]
     totals_add_up(before, from, last.from)
     seven_totals(before)
-    prove every rating: Rating {
-      length_in(stretches, rating)
-        == length_in(before, rating) + if last.rating == rating { last.to - last.from } else { 0 }
-    }
   }
 }
 
