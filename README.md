@@ -2,7 +2,8 @@
 
 Draws a section between boreholes as a PPM image, with depth running down. The ground is colored by
 rock mass class, contacts and faults are drawn as lines, and ground with no valid source is hatched.
-RQD is interpolated only within one formation, and never across a fault.
+RQD is interpolated only within one formation, and never across a fault. It can also draw a tunnel,
+and print how many metres of it lie in each class, and where.
 
 Build it with `stet release -o out/rqd-section`, and then draw the example:
 
@@ -11,10 +12,10 @@ Build it with `stet release -o out/rqd-section`, and then draw the example:
 
 The picture is 1600 by 1000 unless you ask for another size, from 800 by 500 to 8000 by 8000. The
 command exits with 1 for a mistake in the site file, 2 for a wrong option or a file that can't be
-read, and 3 if the picture couldn't be saved.
+read, and 3 if the picture couldn't be saved or the schedule couldn't be printed.
 
-Names are drawn on top of everything else, so on a crowded section a name can hide a run. A larger
-`--width` makes room.
+Names are drawn on top of everything else, so on a crowded section a name can hide a run, or part of
+the tunnel's outline. A larger `--width` makes room.
 
 ## The site file
 
@@ -72,6 +73,60 @@ file's order and after any warnings about runs. It still saves the picture, and 
 
     rqd-section: warning: fault F1 misses the section, so it isn't drawn
 
+## The tunnel and its schedule
+
+A site file may have one tunnel, on a line anywhere in it:
+
+    tunnel 3 5 92 40 93 75 93     # height, then points on the floor as chainage and elevation
+
+The floor runs straight between two or more points, whose chainages have to rise and may span at most
+100 km. The height is more than 0, and at most 30 m. The tunnel is drawn as a blue outline, behind
+the boreholes' columns. Any part past the outer holes, above the highest collar or below the lowest
+hole's end is left out of the picture, with this warning after all the others:
+
+    rqd-section: warning: the tunnel runs off the section, so not all of it is drawn
+
+With `--schedule`, the command prints the schedule on standard output once the picture is saved. A
+site with no tunnel is then a mistake. The columns have tabs between them, and an empty cell is `-`.
+This is the schedule of that tunnel in the site above:
+
+    From  To  Length  Class      Lowest RQD  Formations  Faults
+    5     37  32      Poor       48          Sandstone   -
+    37    39  2       Very poor  21          Sandstone   F1
+    39    75  36      Very poor  21          Sandstone   -
+
+    Class      Length
+    Very poor  38
+    Poor       32
+    Fair       0
+    Good       0
+    Excellent  0
+    Unknown    0
+    Open air   0
+
+The tunnel is cut into slices at every whole metre of chainage, and at each of the floor's points. A
+slice is judged on the vertical at its middle: at the floor, at every centimetre up from there, and
+at the crown. That chainage, and then the floor's elevation, are rounded down to the millimetre.
+**Anything thinner can be missed,** such as a seam under a centimetre thick, or a wedge of ground
+that lies between two slices' middles. The picture's size makes no difference.
+
+- A slice whose middle is past the outer holes is `Unknown`, with no RQD or formations.
+- Otherwise, if all its points are above the surface, it's `Open air`.
+- Otherwise the points that count are those that aren't above the surface or exactly on a fault. If
+  there are none, or any is hatched, it's `Unknown`.
+- Otherwise it has the poorest class among them.
+
+A slice's formations are those of its points, hatched or not. Its faults are those that touch any
+part of it, even a corner, though open air has none. Neighboring slices with the same class,
+formations and faults make one stretch. Its lowest RQD is the least at any of its points, even if
+it's `Unknown`. Names are spelled and ordered as the file first gives them.
+
+The schedule reads the ground, and not the boreholes' columns. So a run that colors no ground, such
+as one that crosses a fault, doesn't count, even if the tunnel passes through it.
+
+A tunnel that is 10 km long and 10 m high takes a few seconds. The largest takes about a minute on
+four cores.
+
 NOTES.md has the finer rules.
 
 ## What's proved, and what's only tested
@@ -105,13 +160,21 @@ Proved, for every site and point:
   fault. At the middle of a run that is valid there, it has that run's RQD.
 - **Missed faults.** A fault is judged to miss just if every point of the section's ground is
   strictly on one side of it. Printing the warnings is only tested.
+- **Slices.** The tunnel is cut at every whole metre and at each of the floor's points, and nowhere
+  else. Each slice is judged at just the points that are given above.
+- **Stretches.** They cover the tunnel from end to end, with no gap or overlap, and the seven totals
+  add up to its length.
+- **A stretch's class.** It's the one that the rules above give each of its slices, from the class or
+  the hatching that the picture is given for each point. So no stretch has a better class than a
+  point that counts in it, or any class if one of those is hatched.
 - **Order.** The reader gives boreholes in order of chainage, and intervals and runs in order of
   depth with no overlaps. The types require that of any other code too, and check it at run time.
-- **Saving.** No picture is saved unless the reader accepted the site file.
+- **Saving.** No picture is saved unless the reader accepted the site file. No schedule is printed
+  unless the picture was saved.
 
-The proofs stop at the slope of any other bedding, at the text of the site file and at the pixels.
-They cover calls that finish: outside the reader, overflow and indexes are checked at run time,
-where the compiler hasn't ruled them out.
+The proofs stop at the slope of any other bedding, at the text of the site file and of the schedule,
+and at the pixels. They cover calls that finish: outside the reader, overflow and indexes are checked
+at run time, where the compiler hasn't ruled them out.
 
 Only tested:
 - Which beds are tied to which, that ties never cross, and where a bed pinches out. That sets the
@@ -129,5 +192,9 @@ Only tested:
   all the way in the 8 layered sites, and are checked along 40 lines across every picture. In
   those and in 12 crowded sites, each run has to show in its column, unless a poorer one is on top.
   What is under a name isn't checked, and the shapes of the letters are taken as given.
+- A stretch's lowest RQD, formations and faults, which slices are joined, and the schedule's text.
+  The schedules of 1,000 small made-up sites are compared with those of a slow, plain model.
+- The tunnel's outline, its legend and its warning. In 12 made-up sites the outline is followed all
+  the way, and every other pixel above the legend's lines has to be as it is without the tunnel.
 - That a crash or a failing disk leaves the old picture or the whole new one, and that the site file
   is never overwritten.
