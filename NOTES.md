@@ -15,8 +15,8 @@ None.
    valid run and no fault, no ground above the line between their ends is hatched.
 9. Every fault in the file either touches the section's ground or is named in a warning, and never
    both.
-10. The schedule's stretches cover the tunnel from end to end, with no gap or overlap, and its totals
-    add up to the tunnel's length.
+10. The schedule's stretches cover the tunnel from end to end, with no gap or overlap, and its
+    totals add up to the tunnel's length.
 11. No stretch has a better class than any point that counts in it, or any class at all if one of
     those is hatched.
 12. The schedule and the picture agree about the ground at every point, so rules 2 and 3 hold for
@@ -69,8 +69,8 @@ None.
 - The tunnel's outline is its floor, its crown and its two ends. It's drawn through open air too, in
   front of contacts and the surface, and behind faults and names. Where it's cut off it's left open.
 - A tunnel that just reaches an outer hole, the highest collar or the lowest end gets no warning.
-- A point of the tunnel that is exactly on the surface is ground. One that is below the lowest hole's
-  end counts as hatched, though the picture stops there.
+- A point of the tunnel that is exactly on the surface is ground. One that is below the lowest
+  hole's end counts as hatched, though the picture stops there.
 - Faults are matched with a slice's exact shape, which isn't rounded. A fault is endless, so it's
   listed where it touches a slice above the surface or past the outer holes, even if it misses the
   section. Only open air lists none.

@@ -79,10 +79,10 @@ A site file may have one tunnel, on a line anywhere in it:
 
     tunnel 3 5 92 40 93 75 93     # height, then points on the floor as chainage and elevation
 
-The floor runs straight between two or more points, whose chainages have to rise and may span at most
-100 km. The height is more than 0, and at most 30 m. The tunnel is drawn as a blue outline, behind
-the boreholes' columns. Any part past the outer holes, above the highest collar or below the lowest
-hole's end is left out of the picture, with this warning after all the others:
+The floor runs straight between two or more points, whose chainages have to rise and may span at
+most 100 km. The height is more than 0, and at most 30 m. The tunnel is drawn as a blue outline,
+behind the boreholes' columns. Any part past the outer holes, above the highest collar or below the
+lowest hole's end is left out of the picture, with this warning after all the others:
 
     rqd-section: warning: the tunnel runs off the section, so not all of it is drawn
 
@@ -164,8 +164,8 @@ Proved, for every site and point:
   else. Each slice is judged at just the points that are given above.
 - **Stretches.** They cover the tunnel from end to end, with no gap or overlap, and the seven totals
   add up to its length.
-- **A stretch's class.** It's the one that the rules above give each of its slices, from the class or
-  the hatching that the picture is given for each point. So no stretch has a better class than a
+- **A stretch's class.** It's the one that the rules above give each of its slices, from the class
+  or the hatching that the picture is given for each point. So no stretch has a better class than a
   point that counts in it, or any class if one of those is hatched.
 - **Order.** The reader gives boreholes in order of chainage, and intervals and runs in order of
   depth with no overlaps. The types require that of any other code too, and check it at run time.
@@ -173,8 +173,8 @@ Proved, for every site and point:
   unless the picture was saved.
 
 The proofs stop at the slope of any other bedding, at the text of the site file and of the schedule,
-and at the pixels. They cover calls that finish: outside the reader, overflow and indexes are checked
-at run time, where the compiler hasn't ruled them out.
+and at the pixels. They cover calls that finish: outside the reader, overflow and indexes are
+checked at run time, where the compiler hasn't ruled them out.
 
 Only tested:
 - Which beds are tied to which, that ties never cross, and where a bed pinches out. That sets the
