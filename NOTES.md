@@ -1,7 +1,11 @@
 # Notes
 
 ## Open questions about the spec
-None.
+- **May `--shortest` print poor or unknown ground as better rock?** Its ticket says that the
+  neighbor keeps its class, which would print 2 m of Very poor rock between two Good stretches as
+  Good. That breaks rule 11, and for unknown ground rule 5. The ticket names neither, so they're
+  kept, and such a stretch stays as a short row. The other safe answer is to fold it and give the
+  whole row the poorer class, but then one metre could mark down a kilometre.
 
 ## Rules that must always hold
 1. Every RQD from 0 to 100 is in exactly one class, and a higher RQD never gets a poorer class.
@@ -16,11 +20,12 @@ None.
 9. Every fault in the file either touches the section's ground or is named in a warning, and never
    both.
 10. The schedule's stretches cover the tunnel from end to end, with no gap or overlap, and its
-    totals add up to the tunnel's length.
+    totals add up to the tunnel's length. That goes for folded rows too.
 11. No stretch has a better class than any point that counts in it, or any class at all if one of
-    those is hatched.
+    those is hatched. That goes for folded rows too.
 12. The schedule and the picture agree about the ground at every point, so rules 2 and 3 hold for
     the schedule too.
+13. Folding loses no formation or fault: each is still listed in the row that covers its place.
 
 ## Other rules
 - The ground surface runs straight from collar to collar. Nothing is drawn past the outer holes.
@@ -76,3 +81,7 @@ None.
   section. Only open air lists none.
 - In the schedule, the words of a formation's name have one plain space between them.
 - If the schedule can't be printed, the command exits with 3, and the picture stays saved.
+- `--shortest` follows its four steps exactly, unless a row that they end with has a better class
+  than a stretch in it. Then the whole tunnel is folded afresh, and a stretch of a better class
+  doesn't count as a neighbor.
+- In folding, Unknown is poorer than every class, even past the outer holes or exactly on a fault.
