@@ -6,7 +6,7 @@ import ./blocks
 import ./palette { Fill }
 import ./rock_class { RockClass, Rqd, classify }
 import ./section { Section, panel_at }
-import ./site { Chainage, Formation, Point, Tunnel }
+import ./site { Chainage, FaultId, Formation, Point, Tunnel }
 import ./slicing { TunnelSlice, slices_of }
 
 pub type Rating = rock(RockClass) | unknown | open_air
@@ -29,7 +29,7 @@ pub data Stretch {
   rating: Rating,
   lowest_rqd: Rqd? = none,
   formations: List<Formation> = [],
-  faults: List<Text> = [],
+  faults: List<FaultId> = [],
 }
 
 // The stretches go from one chainage to the other, with no gap or overlap.
@@ -124,7 +124,11 @@ fn judge(section: Section, slice: TunnelSlice) -> Stretch {
 
   logs = section.cores.site
   TunnelSlice { from, to, .. } = slice
-  faults = logs.faults.filter(fault => slice.touches(fault)).map(fault => fault.name)
+  var faults = List<FaultId>()
+  for at, fault in logs.faults {
+    if slice.touches(fault) { faults.push(FaultId(at)) }
+  }
+
   if panel_at(logs.boreholes, slice.middle()) is none {
     return Stretch { from, to, rating: :unknown, faults }
   }

@@ -6,7 +6,8 @@ fn scheduled(text: Str) -> List<Text> {
   logs = site_file.parse(text)
   stretches_of(Section(logs), logs.tunnel else panic("it has one")).map(stretch => {
     rating = if stretch.rating is :rock(class) { "{class}" } else { "{stretch.rating}" }
-    var words = [metres_text(stretch.from), metres_text(stretch.to), rating] + stretch.faults
+    faults = stretch.faults.map(fault => "{logs.fault_name(fault)}")
+    var words = [metres_text(stretch.from), metres_text(stretch.to), rating] + faults
     if stretch.lowest_rqd is some(rqd) { words.push("{rqd}") }
     (words + stretch.formations.map(formation => "{logs.formation_name(formation)}")).join(" ")
   })

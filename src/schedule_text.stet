@@ -22,7 +22,7 @@ fn row(logs: Site, stretch: Stretch) -> Text {
     title_of(stretch.rating),
     stretch.lowest_rqd.map(rqd => "{rqd}") else "",
     stretch.formations.map(formation => logs.formation_name(formation)).join("; "),
-    stretch.faults.join("; "),
+    stretch.faults.map(fault => logs.fault_name(fault)).join("; "),
   ]
   cells.map(cell => if cell.is_empty() { "-" } else { cell }).join("\t") + "\n"
 }

@@ -12,6 +12,9 @@ pub type Metres = Decimal(3)
 // A position in Site.formation_names.
 pub type Formation = distinct Int
 
+// A position in Site.faults.
+pub type FaultId = distinct Int
+
 // A point may be as low as the deepest hole under the lowest collar, and as high as the crown of
 // the tallest tunnel on the highest floor.
 pub data Point { chainage: Chainage, elevation: Int } where -200_000_000 <= elevation <= 100_030_000
@@ -108,6 +111,8 @@ pub fn Span.middle(self) -> Depth {
 pub fn Span.overlaps(self, other: Span) -> Bool { @top < other.bottom and other.top < @bottom }
 
 pub fn Site.formation_name(self, formation: Formation) -> Str { @formation_names[Int(formation)] }
+
+pub fn Site.fault_name(self, fault: FaultId) -> Str { @faults[Int(fault)].name }
 
 pub fn Site.highest_collar(self) -> Int {
   @boreholes.map(hole => hole.collar).max() else panic("a site has boreholes")
