@@ -193,7 +193,7 @@ fn survey(section: Section, points: [Point]) -> Findings {
   found
 }
 
-fn lower(a: Rqd?, b: Rqd?) -> Rqd? {
+pub fn lower(a: Rqd?, b: Rqd?) -> Rqd? {
   if a is some(first) and b is some(second) { min(first, second) } else { a else b }
 }
 
@@ -228,6 +228,6 @@ fn joined(slices: [Stretch]) -> List<Stretch> {
   stretches
 }
 
-fn Stretch.is_like(self, other: Stretch) -> Bool {
+pub fn Stretch.is_like(self, other: Stretch) -> Bool {
   @rating == other.rating and @formations == other.formations and @faults == other.faults
 }

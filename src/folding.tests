@@ -1,0 +1,74 @@
+import ./rock_class { RockClass, Rqd }
+import ./schedule { Rating }
+import ./site { FaultId, Formation, Metres }
+
+// Reads stretches such as "20 good, 1.5 poor r30 m0 f2", which follow on from chainage 0. Each has
+// its length and its rating, then any lowest RQD (r), formations (m) and faults (f).
+fn laid_out(text: Str) -> List<Stretch> {
+  var from = 0
+  text.split(',').map(item => {
+    words = item.words().list()
+    length = Metres.read(words[0]) else panic("it's a length")
+    rating: Rating = match words[1] {
+      "unknown" => :unknown
+      "air" => :open_air
+      else => :rock(RockClass.from_name(words[1]) else panic("it's a class"))
+    }
+
+    from += length.units
+    Stretch {
+      from: from - length.units,
+      to: from,
+      rating,
+      lowest_rqd: marked(words, "r").min().map(rqd => Rqd(rqd)),
+      formations: marked(words, "m").map(at => Formation(at)),
+      faults: marked(words, "f").map(at => FaultId(at)),
+    }
+  })
+}
+
+fn marked(words: [Str], mark: Str) -> List<Int> {
+  words.filter_map(word => word.strip_prefix(mark)?.to_int())
+}
+
+fn expect_folded(before: Str, after: Str) { expect folded(laid_out(before), 10) == laid_out(after) }
+
+test "a stretch is short only if it's less than the value" {
+  expect_folded("20 poor, 10 good", "20 poor, 10 good")
+  expect_folded("20 poor, 9.999 good", "29.999 poor")
+}
+
+test "it goes into the longer neighbor, or on a tie the one at the lower chainage" {
+  expect_folded("20 poor, 2 good, 20.001 fair", "20 poor, 22.001 fair")
+  expect_folded("20 poor, 2 good, 20 fair", "22 poor, 20 fair")
+  expect_folded("2 good, 20 fair", "22 fair")
+}
+
+test "the shortest goes first, or on a tie the one at the lower chainage" {
+  // The first to go makes its neighbor the longer one for the second.
+  expect_folded("20 poor, 5 good m0, 4 good m1, 20 fair", "20 poor, 29 fair m0 m1")
+  expect_folded("20 poor, 4 good m0, 5 good m1, 20 fair", "29 poor m0 m1, 20 fair")
+  expect_folded("20 poor, 4 good m0, 4 good m1, 20 fair", "28 poor m0 m1, 20 fair")
+}
+
+test "a row that has grown is folded only if it's still short" {
+  expect_folded("4 good, 5 fair, 20 poor", "29 poor")
+  expect_folded("4 good, 6 fair, 20 poor", "10 fair, 20 poor")
+}
+
+test "the row has the least RQD, and the formations and faults of both in the file's order" {
+  expect_folded("20 fair r70 m1 m2 f1, 2 fair r55 m0 m2 f0 f3", "22 fair r55 m0 m1 m2 f0 f1 f3")
+  expect_folded("20 unknown, 2 good r80", "22 unknown r80")
+}
+
+test "a row that has grown joins those that are now alike, on both sides" {
+  expect_folded("20 fair r60 f0, 30 fair r70, 2 good r80 f0, 15 fair r51 f0", "67 fair r51 f0")
+  expect_folded("30 fair, 2 good f0, 15 fair", "32 fair f0, 15 fair")
+}
+
+test "open air is never folded, and isn't a neighbor" {
+  expect_folded("20 good, 1 air, 20 good", "20 good, 1 air, 20 good")
+  expect_folded("50 air, 2 good, 11 fair", "50 air, 13 fair")
+  expect_folded("50 air, 2 good, 50 air, 3 good, 4 fair", "50 air, 2 good, 50 air, 7 fair")
+  expect_folded("2 good", "2 good")
+}
