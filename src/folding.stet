@@ -1,5 +1,5 @@
 // Folds the schedule's short stretches into their neighbors.
-import ./schedule { Stretch, lower }
+import ./schedule { Rating, Stretch, lower }
 import ./site { Chainage }
 
 const metre = 1000
@@ -7,22 +7,52 @@ const metre = 1000
 // A stretch is short if its length is less than this many metres.
 pub type Shortest = Int where 1 <= it <= 1000
 
+// Which of the rows beside a short one it may be folded into.
+type Neighbors = of_any_class | no_better
+
+// A neighbor keeps its class, so folding could pass off poor or unknown ground as better rock. That
+// is judged on the finished rows, since a later fold may put right what an earlier one did.
 pub fn folded(stretches: [Stretch], shortest: Shortest) -> List<Stretch> {
+  rows = folded_into(:of_any_class, stretches, shortest)
+  if overrates(rows, stretches) { folded_into(:no_better, stretches, shortest) } else { rows }
+}
+
+fn overrates(rows: [Stretch], stretches: [Stretch]) -> Bool {
+  stretches.any(stretch => {
+    row = rows[rows.partition_point(row => row.to <= stretch.from)]
+    is_better(row.rating, stretch.rating)
+  })
+}
+
+// Any class is better than unknown ground.
+table is_better(one: Rating, other: Rating) -> Bool {
+  :rock(a) | :rock(b) => Int(a) > Int(b)
+  :rock(_) | :unknown => true
+  _        | _        => false
+}
+
+fn can_fold(short: Rating, into: Rating, neighbors: Neighbors) -> Bool {
+  if short is :open_air or into is :open_air { return false }
+  neighbors is :of_any_class or not is_better(into, short)
+}
+
+fn folded_into(neighbors: Neighbors, stretches: [Stretch], shortest: Shortest) -> List<Stretch> {
   var rows = Rows(stretches)
   var queue = Heap.of(stretches.map(turn_of), (a, b) => a < b)
   while queue.pop((a, b) => a < b) is some((length, from)) and length < shortest * metre {
     // A row that has grown or been folded since it was queued has lost this turn.
     short = rows.starting_at(from) else continue
-    if short.length() != length or short.rating is :open_air { continue }
+    if short.length() != length { continue }
 
-    neighbors = rows.beside(short).filter(row => row.rating is not :open_air)
-    neighbor = neighbors.min_by(row => (-row.length(), row.from)) else continue
+    choices = rows.beside(short).filter(row => can_fold(short.rating, row.rating, neighbors))
+    neighbor = choices.min_by(row => (-row.length(), row.from)) else continue
     var grown = rows.join(neighbor, short)
     for next in rows.beside(grown) {
       if next.is_like(grown) { grown = rows.join(grown, next) }
     }
 
-    queue.push(turn_of(grown), (a, b) => a < b)
+    // A row beside it may have had nowhere to go until now.
+    for row in [grown] + rows.beside(grown) { queue.push(turn_of(row), (a, b) => a < b) }
   }
 
   rows.in_order(stretches[0].from)

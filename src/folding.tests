@@ -72,3 +72,27 @@ test "open air is never folded, and isn't a neighbor" {
   expect_folded("50 air, 2 good, 50 air, 3 good, 4 fair", "50 air, 2 good, 50 air, 7 fair")
   expect_folded("2 good", "2 good")
 }
+
+test "poor or unknown ground between better rock stays as it is" {
+  rows = "50 good r80, 2 {each("very_poor r5 f0", "fair r74", "unknown")}, 40 good r80"
+  expect_folded(rows, rows)
+  expect_folded("2 unknown, 50 very_poor", "2 unknown, 50 very_poor")
+}
+
+test "it goes into the shorter neighbor if the longer one is better" {
+  expect_folded("50 good, 2 poor f0, 20 poor", "50 good, 22 poor f0")
+  expect_folded("20 unknown, 2 poor, 50 good", "22 unknown, 50 good")
+}
+
+test "the others are still folded, even into a row that had to stay" {
+  expect_folded("50 good, 1 poor, 50 good, 1 good f0", "50 good, 1 poor, 51 good f0")
+  expect_folded("1 unknown, 3 fair, 50 good", "4 unknown, 50 good")
+}
+
+test "a row that had to stay is folded once it has a neighbor that is no better" {
+  expect_folded("50 good, 1 fair, 3 good, 20 poor", "50 good, 24 poor")
+}
+
+test "a fold into better rock stands if the finished row is no better than any of it" {
+  expect_folded("50 very_poor, 4 good, 1 poor, 3 good, 40 fair", "58 very_poor, 40 fair")
+}
