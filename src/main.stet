@@ -2,6 +2,7 @@ import cli
 import io
 import system
 import ./drawing
+import ./folding { Shortest }
 import ./schedule
 import ./schedule_text
 import ./section { Section }
@@ -24,7 +25,8 @@ data Options {
   width: Width = 1600,    // in pixels
   height: Height = 1000,  // in pixels
   schedule: Bool,         // print how much of the tunnel is in each class, and where
-}
+  shortest: Shortest?,    // fold the schedule's stretches under N metres, but not into better rock
+} where schedule or shortest is none, "--shortest needs --schedule"
 
 Options is cli.Cli { site as "SITE", picture as "PICTURE" }
 
@@ -66,7 +68,9 @@ fn run(options: Options) {
 
   save(options.picture.path(), drawing.draw(model, layout).to_ppm())
   if options.schedule and logged.tunnel is some(tunnel) {
-    io.write_stdout(schedule_text.write(logged, schedule.stretches_of(model, tunnel))) catch e {
+    var rows = schedule.stretches_of(model, tunnel)
+    if options.shortest is some(shortest) { rows = folding.folded(rows, shortest) }
+    io.write_stdout(schedule_text.write(logged, rows)) catch e {
       fail Failure { exit: :not_saved, message: "the schedule couldn't be printed: {e}" }
     }
   }

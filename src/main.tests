@@ -322,3 +322,242 @@ test "prints no schedule if the picture isn't saved" with scenarios {
     expect ran.exit_code == 3 and ran.stdout == ""
   })
 }
+
+// Its stretches are 42 m of Fair rock, 25 m of Good and 83 m of Fair.
+const good_in_the_middle = """
+  borehole A 0 100
+  formation 0 40 Granite
+  run 0 40 60
+  borehole B 50 100
+  formation 0 40 Granite
+  run 0 40 78
+  borehole C 150 100
+  formation 0 40 Granite
+  run 0 40 60
+  tunnel 8 0 70 150 70
+  """
+
+test "a short stretch is folded, and the two beside it become one" with scenarios {
+  schedule = """
+    From | To | Length | Class | Lowest RQD | Formations | Faults
+    0 | 150 | 150 | Fair | 60 | Granite | -
+
+    Class | Length
+    Very poor | 0
+    Poor | 0
+    Fair | 150
+    Good | 0
+    Excellent | 0
+    Unknown | 0
+    Open air | 0
+
+    """
+  expect_schedule(good_in_the_middle, schedule, options: " --shortest 26")
+}
+
+test "a stretch of just the shortest length stays" with scenarios {
+  schedule = """
+    From | To | Length | Class | Lowest RQD | Formations | Faults
+    0 | 42 | 42 | Fair | 60 | Granite | -
+    42 | 67 | 25 | Good | 75 | Granite | -
+    67 | 150 | 83 | Fair | 60 | Granite | -
+
+    Class | Length
+    Very poor | 0
+    Poor | 0
+    Fair | 125
+    Good | 25
+    Excellent | 0
+    Unknown | 0
+    Open air | 0
+
+    """
+  expect_schedule(good_in_the_middle, schedule, options: " --shortest 25")
+}
+
+test "folded rows still list their faults" with scenarios {
+  text = """
+    fault West 20 100 60 60
+    fault East 150 100 150 0
+    borehole A 0 100
+    formation 0 40 Granite
+    run 0 40 92
+    borehole B 100 100
+    formation 0 40 Granite
+    run 0 40 45
+    borehole C 200 100
+    formation 0 40 Granite
+    run 0 40 78
+    tunnel 6 10 70 190 70
+    """
+  schedule = """
+    From | To | Length | Class | Lowest RQD | Formations | Faults
+    10 | 44 | 34 | Excellent | 92 | Granite | West
+    44 | 151 | 107 | Poor | 45 | Granite | West; East
+    151 | 190 | 39 | Good | 78 | Granite | -
+
+    Class | Length
+    Very poor | 0
+    Poor | 107
+    Fair | 0
+    Good | 39
+    Excellent | 34
+    Unknown | 0
+    Open air | 0
+
+    """
+  expect_schedule(text, schedule, options: " --shortest 10")
+}
+
+test "folded rows still list their formations" with scenarios {
+  text = """
+    borehole A 0 100
+    formation 0 20 Shale
+    formation 20 26 Limestone
+    formation 26 50 Sandstone
+    run 0 20 30
+    run 20 26 92
+    run 26 50 60
+    borehole B 100 100
+    formation 0 20 Shale
+    formation 20 26 Limestone
+    formation 26 50 Sandstone
+    run 0 20 30
+    run 20 26 92
+    run 26 50 60
+    tunnel 2 10 91 70 61
+    """
+  schedule = """
+    From | To | Length | Class | Lowest RQD | Formations | Faults
+    10 | 44 | 34 | Poor | 30 | Shale; Limestone | -
+    44 | 70 | 26 | Fair | 60 | Limestone; Sandstone | -
+
+    Class | Length
+    Very poor | 0
+    Poor | 34
+    Fair | 26
+    Good | 0
+    Excellent | 0
+    Unknown | 0
+    Open air | 0
+
+    """
+  expect_schedule(text, schedule, options: " --shortest 10")
+}
+
+test "a short stretch at the end goes into its only neighbor" with scenarios {
+  text = """
+    borehole A 0 100
+    formation 0 40 Granite
+    run 0 40 30
+    borehole B 60 100
+    formation 0 40 Granite
+    run 0 40 49
+    borehole C 80 100
+    formation 0 40 Granite
+    run 0 40 89
+    tunnel 5 0 70 78.5 70
+    """
+  schedule = """
+    From | To | Length | Class | Lowest RQD | Formations | Faults
+    0 | 60 | 60 | Poor | 30 | Granite | -
+    60 | 78.5 | 18.5 | Fair | 50 | Granite | -
+
+    Class | Length
+    Very poor | 0
+    Poor | 60
+    Fair | 18.5
+    Good | 0
+    Excellent | 0
+    Unknown | 0
+    Open air | 0
+
+    """
+  expect_schedule(text, schedule, options: " --shortest 15")
+}
+
+test "open air isn't folded, and isn't a neighbor" with scenarios {
+  text = """
+    borehole A 0 100
+    formation 0 40 Granite
+    run 0 40 80
+    borehole B 50 79
+    formation 0 40 Granite
+    run 0 40 80
+    borehole C 58 100
+    formation 0 40 Granite
+    run 0 40 80
+    tunnel 2 44 80 80 80
+    """
+  schedule = """
+    From | To | Length | Class | Lowest RQD | Formations | Faults
+    44 | 48 | 4 | Good | 80 | Granite | -
+    48 | 50 | 2 | Open air | - | - | -
+    50 | 80 | 30 | Unknown | 80 | Granite | -
+
+    Class | Length
+    Very poor | 0
+    Poor | 0
+    Fair | 0
+    Good | 4
+    Excellent | 0
+    Unknown | 30
+    Open air | 2
+
+    """
+  expect_schedule(text, schedule, options: " --shortest 10", stderr: runs_off)
+}
+
+test "--shortest needs --schedule and a whole number from 1 to 1000" with scenarios {
+  (options, problem) = each(
+    ("--shortest 10", "needs --schedule"),
+    ("--schedule --shortest {each(0, 1001, -5)}", "must be 1 to 1000"),
+    ("--schedule --shortest {each("2.5", "ten")}", "has to be an integer"),
+    ("--schedule --shortest", "needs a value after it: N"),
+  )
+  with_site(good_in_the_middle, () => {
+    stderr = "rqd-section: --shortest {problem} (see --help)\n"
+    expect run_command("site out.ppm {options}") == CommandResult { exit_code: 2, stderr }
+    expect read_file_bytes("out.ppm") is none
+  })
+}
+
+test "folding changes neither the picture nor the warnings" with scenarios {
+  shortest = each(1, 1000)
+  with_site(granite + "tunnel 8 -2 70 100 70", () => {
+    options = "--schedule --width 800 --height 500"
+    expect run_command("site plain.ppm {options}").stderr == runs_off
+    ran = run_command("site folded.ppm {options} --shortest {shortest}")
+    expect ran.exit_code == 0 and ran.stderr == runs_off
+    expect read_file_bytes("folded.ppm") == read_file_bytes("plain.ppm")
+  })
+}
+
+test "a crushed seam keeps its row, however short it is" with scenarios {
+  log = """
+    formation 0 20 Granite
+    formation 20 21 Gouge
+    formation 21 50 Granite
+    run 0 20 80
+    run 20 21 5
+    run 21 50 80
+    """
+  text = "borehole A 0 100\n{log}\nborehole B 40 100\n{log}\ntunnel 2 0 95 40 55"
+  schedule = """
+    From | To | Length | Class | Lowest RQD | Formations | Faults
+    0 | 15 | 15 | Good | 80 | Granite | -
+    15 | 18 | 3 | Very poor | 5 | Granite; Gouge | -
+    18 | 40 | 22 | Good | 80 | Granite | -
+
+    Class | Length
+    Very poor | 3
+    Poor | 0
+    Fair | 0
+    Good | 37
+    Excellent | 0
+    Unknown | 0
+    Open air | 0
+
+    """
+  expect_schedule(text, schedule, options: " --shortest 10 --width 800 --height 500")
+}
