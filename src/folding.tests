@@ -1,3 +1,4 @@
+import random
 import ./rock_class { RockClass, Rqd }
 import ./schedule { Rating }
 import ./site { FaultId, Formation, Metres }
@@ -95,4 +96,89 @@ test "a row that had to stay is folded once it has a neighbor that is no better"
 
 test "a fold into better rock stands if the finished row is no better than any of it" {
   expect_folded("50 very_poor, 4 good, 1 poor, 3 good, 40 fair", "58 very_poor, 40 fair")
+}
+
+// The rest compares `folded` with a slow, plain model of the ticket's steps. There a row is the
+// stretches that it's made of, and its cells are worked out from them each time.
+data ModelRow { rating: Rating, parts: List<Stretch> }
+
+fn ModelRow.printed(self) -> Stretch {
+  Stretch {
+    from: @parts[0].from,
+    to: @parts[@parts.size - 1].to,
+    rating: @rating,
+    lowest_rqd: @parts.filter_map(part => part.lowest_rqd).min(),
+    formations: [0, 1]
+      .map(at => Formation(at))
+      .filter(formation => @parts.any(part => part.formations.has(formation))),
+    faults: [0, 1]
+      .map(at => FaultId(at))
+      .filter(fault => @parts.any(part => part.faults.has(fault))),
+  }
+}
+
+fn ModelRow.length(self) -> Int { @parts.sum(part => part.to - part.from) }
+
+fn grade(rating: Rating) -> Int {
+  if rating is :rock(class) { class.highest } else { 0 }
+}
+
+fn with_alike_joined(rows: [ModelRow]) -> List<ModelRow> {
+  rows
+    .chunks_by(row => "{row.rating} {row.printed().formations} {row.printed().faults}")
+    .map(alike => ModelRow { rating: alike[0].rating, parts: alike.flat_map(row => row.parts) })
+}
+
+fn model(stretches: [Stretch], metres: Int, is_careful: Bool) -> List<ModelRow> {
+  var rows = stretches.map(stretch => ModelRow { rating: stretch.rating, parts: [stretch] })
+  loop {
+    var moves = List<(Int, Int)>()
+    for at, row in rows {
+      for to in [at - 1, at + 1] {
+        other = rows.get(to) else continue
+        if row.length() >= metres * 1000 or [row.rating, other.rating].has(:open_air) { continue }
+        if not is_careful or grade(other.rating) <= grade(row.rating) { moves.push((at, to)) }
+      }
+    }
+
+    (short, into) =
+      moves.min_by(((at, to)) => (rows[at].length(), at, -rows[to].length(), to)) else return rows
+    rows[into].parts = (rows[into].parts + rows[short].parts).sorted_by(part => part.from)
+    _ = rows.remove(short)
+    rows = with_alike_joined(rows)
+  }
+}
+
+// Up to 12 stretches of a few kinds and lengths, so that ties and rows that are alike are common.
+fn made_up(seed: u64) -> List<Stretch> {
+  var rng = random.new(seed)
+  items = List.filled_by(rng.between(1, 12), _ => {
+    length = ["0.5", "1", "1", "2", "3", "4", "9"][rng.below(7)]
+    if rng.chance(0.1) { return "{length} air" }
+    rating = ["unknown", "poor", "fair", "fair", "good"][rng.below(5)]
+    marks = ["r{rng.below(101)}", "m0", "m1", "f0", "f1"].filter(_ => rng.chance(0.3))
+    "{length} {rating} {marks.join(" ")}"
+  })
+
+  slices = laid_out(items.join(",")).map(part => ModelRow { rating: part.rating, parts: [part] })
+  with_alike_joined(slices).map(row => row.printed())
+}
+
+test "made-up schedules are folded as the model folds them, with and without a clash" {
+  var clashes = 0, folds_as_asked = 0
+  for seed in 0..10_000 {
+    stretches = made_up(u64(seed))
+    metres = 1 + seed % 10
+    var rows = model(stretches, metres, is_careful: false)
+    if rows.any(row => row.parts.any(part => grade(part.rating) < grade(row.rating))) {
+      rows = model(stretches, metres, is_careful: true)
+      clashes += 1
+    } else if rows.size < stretches.size {
+      folds_as_asked += 1
+    }
+
+    expect (seed, folded(stretches, metres)) == (seed, rows.map(row => row.printed()))
+  }
+
+  expect clashes > 1000 and folds_as_asked > 1000
 }

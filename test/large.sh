@@ -22,3 +22,16 @@ awk -F '\t' 'BEGIN { end = 500 }
   NF == 7 && NR > 1 { if ($1 != end) gaps++; end = $2 }
   NF == 2 { total += $2 }
   END { exit !(gaps == 0 && end == 10500 && total == 10000) }' schedule
+
+# A floor that crosses a contact at every metre for 100 km has 100,000 stretches to fold.
+awk 'BEGIN {
+  for (h = 0; h < 2; h++) {
+    print "borehole BH" h, h * 100000, 100
+    print "formation 0 10 Shale\nrun 0 10 30\nformation 10 20 Granite\nrun 10 20 80"
+  }
+  printf "tunnel 0.01"
+  for (x = 0; x < 100000; x++) printf " %d 90 %d.5 %d", x, x, x % 2 ? 89 : 91
+  print " 100000 90"
+}' > zigzag
+"$PROGRAM" zigzag out.ppm --width 800 --height 500 --schedule --shortest 1000 > schedule
+[ "$(sed -n '2,3p' schedule | tr '\t' '|')" = '0|100000|100000|Poor|30|Shale; Granite|-' ]
