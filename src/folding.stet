@@ -1,5 +1,7 @@
 // Folds the schedule's short stretches into their neighbors.
-import ./schedule { Rating, Stretch, lower }
+part proofs/folding
+
+import ./schedule { Rating, Stretch, covers, lower }
 import ./site { Chainage }
 
 const metre = 1000
@@ -10,11 +12,41 @@ pub type Shortest = Int where 1 <= it <= 1000
 // Which of the rows beside a short one it may be folded into.
 type Neighbors = of_any_class | no_better
 
+spec fn is_unbroken(stretches: [Stretch]) -> Bool {
+  not stretches.is_empty()
+    and covers(stretches, stretches[0].from, stretches[stretches.size - 1].to)
+}
+
+spec fn overlap(a: Stretch, b: Stretch) -> Bool { a.from < b.to and b.from < a.to }
+
+// The row has the whole of each stretch that it overlaps, and lists its formations and faults. It's
+// open air just if they are.
+spec fn loses_nothing(row: Stretch, stretches: [Stretch]) -> Bool {
+  every stretch in stretches {
+    if overlap(row, stretch) {
+      row.from <= stretch.from
+        and stretch.to <= row.to
+        and (row.rating is :open_air) == (stretch.rating is :open_air)
+        and (every formation in stretch.formations { row.formations.has(formation) })
+        and every fault in stretch.faults { row.faults.has(fault) }
+    }
+  }
+}
+
 // A neighbor keeps its class, so folding could pass off poor or unknown ground as better rock. That
 // is judged on the finished rows, since a later fold may put right what an earlier one did.
 pub fn folded(stretches: [Stretch], shortest: Shortest) -> List<Stretch> {
-  rows = folded_into(:of_any_class, stretches, shortest)
-  if overrates(rows, stretches) { folded_into(:no_better, stretches, shortest) } else { rows }
+  spec first = stretches[0].from
+  spec last = stretches[stretches.size - 1].to
+  proved require is_unbroken(stretches)
+  claim covers(result, first, last)
+  claim schedule.sum_of_totals(result) == last - first
+  claim every row in result { loses_nothing(row, stretches) }
+
+  var rows = folded_into(:of_any_class, stretches, shortest)
+  if overrates(rows, stretches) { rows = folded_into(:no_better, stretches, shortest) }
+  proof schedule.totals_add_up(rows, first, last)
+  rows
 }
 
 fn overrates(rows: [Stretch], stretches: [Stretch]) -> Bool {
@@ -37,9 +69,15 @@ fn can_fold(short: Rating, into: Rating, neighbors: Neighbors) -> Bool {
 }
 
 fn folded_into(neighbors: Neighbors, stretches: [Stretch], shortest: Shortest) -> List<Stretch> {
+  proved require is_unbroken(stretches)
+  claim covers(result, stretches[0].from, stretches[stretches.size - 1].to)
+  claim every row in result { loses_nothing(row, stretches) }
+
   var rows = Rows(stretches)
   var queue = Heap.of(stretches.map(turn_of), (a, b) => a < b)
   while queue.pop((a, b) => a < b) is some((length, from)) and length < shortest * metre {
+    invariant rows.unfolded == stretches
+
     // A row that has grown or been folded since it was queued has lost this turn.
     short = rows.starting_at(from) else continue
     if short.length() != length { continue }
@@ -47,8 +85,12 @@ fn folded_into(neighbors: Neighbors, stretches: [Stretch], shortest: Shortest) -
     choices = rows.beside(short).filter(row => can_fold(short.rating, row.rating, neighbors))
     neighbor = choices.min_by(row => (-row.length(), row.from)) else continue
     var grown = rows.join(neighbor, short)
-    for next in rows.beside(grown) {
-      if next.is_like(grown) { grown = rows.join(grown, next) }
+    if rows.ending_at(grown.from) is some(before) and before.is_like(grown) {
+      grown = rows.join(grown, before)
+    }
+
+    if rows.starting_at(grown.to) is some(after) and after.is_like(grown) {
+      grown = rows.join(grown, after)
     }
 
     // A row beside it may have had nowhere to go until now.
@@ -62,17 +104,55 @@ fn folded_into(neighbors: Neighbors, stretches: [Stretch], shortest: Shortest) -
 fn turn_of(row: Stretch) -> (Int, Int) { (row.length(), row.from) }
 
 // The rows so far. They're kept by their ends, since a list would have to shift at every fold.
-type Rows { by_start: Map<Chainage, Stretch>, start_by_end: Map<Chainage, Chainage> }
+type Rows {
+  by_start: Map<Chainage, Stretch>,
+  start_by_end: Map<Chainage, Chainage>,
+  unfolded: ProofOnly<List<Stretch>>,
+}
+  claim is_unbroken(@unfolded)
+  claim are_linked(@by_start, @start_by_end, @unfolded[0].from, @unfolded[@unfolded.size - 1].to)
+  claim every _, row in @by_start { loses_nothing(row, @unfolded) }
 
-fn Rows.new(stretches: [Stretch]) -> Rows {
-  var rows = Rows { by_start: Map(), start_by_end: Map() }
-  for stretch in stretches { rows.add(stretch) }
-  rows
+// The two maps agree, and each row leads to the next, from one chainage to the other.
+spec fn are_linked(
+  by_start: Map<Chainage, Stretch>,
+  start_by_end: Map<Chainage, Chainage>,
+  first: Chainage,
+  last: Chainage,
+) -> Bool {
+  (first == last or by_start.has(first))
+    and (every from, row in by_start {
+      row.from == from
+        and first <= from < row.to <= last
+        and start_by_end.get(row.to) == from
+        and (row.to == last or by_start.has(row.to))
+    })
+    and every to, from in start_by_end { by_start.get(from) is some(row) and row.to == to }
 }
 
-fn Rows.add(edit self, row: Stretch) {
-  @by_start[row.from] = row
-  @start_by_end[row.to] = row.from
+spec fn Rows.has(self, row: Stretch) -> Bool { @by_start.get(row.from) == row }
+
+fn Rows.new(stretches: [Stretch]) -> Rows {
+  spec first = stretches[0].from
+  proved require is_unbroken(stretches)
+  claim result.unfolded == stretches
+
+  var by_start = Map<Chainage, Stretch>(), start_by_end = Map<Chainage, Chainage>()
+  for at, stretch in stretches {
+    invariant are_linked(
+      by_start,
+      start_by_end,
+      first,
+      if at == 0 { first } else { stretches[at - 1].to },
+    )
+    invariant every _, row in by_start { stretches.has(row) }
+
+    by_start[stretch.from] = stretch
+    start_by_end[stretch.to] = stretch.from
+  }
+
+  proof stretches_rise(stretches)
+  Rows { by_start, start_by_end, unfolded: proof_only(stretches) }
 }
 
 fn Rows.starting_at(self, chainage: Int) -> Stretch? { @by_start.get(chainage) }
@@ -88,6 +168,11 @@ fn Rows.beside(self, row: Stretch) -> List<Stretch> {
 
 // Makes one row of two that meet, with the class of `keeper`, and returns it.
 fn Rows.join(edit self, keeper: Stretch, other: Stretch) -> Stretch {
+  proved require @has(keeper) and @has(other)
+  proved require keeper.to == other.from or other.to == keeper.from
+  proved require keeper.rating is not :open_air and other.rating is not :open_air
+  claim @has(result) and result.rating == keeper.rating and @unfolded == old @unfolded
+
   row = Stretch {
     from: min(keeper.from, other.from),
     to: max(keeper.to, other.to),
@@ -97,16 +182,27 @@ fn Rows.join(edit self, keeper: Stretch, other: Stretch) -> Stretch {
     faults: union(keeper.faults, other.faults, fault => Int(fault)),
   }
 
+  prove loses_nothing(keeper, @unfolded) and loses_nothing(other, @unfolded)
+  prove loses_nothing(row, @unfolded)
   cut = max(keeper.from, other.from)
   @by_start.swap_remove(cut)
   @start_by_end.swap_remove(cut)
-  @add(row)
+  @by_start[row.from] = row
+  @start_by_end[row.to] = row.from
   row
 }
 
 fn Rows.in_order(self, first: Chainage) -> List<Stretch> {
+  spec last = @unfolded[@unfolded.size - 1].to
+  proved require first == @unfolded[0].from
+  claim covers(result, first, last)
+  claim every row in result { @has(row) }
+
   var rows = List<Stretch>(), from = first
   while @starting_at(from) is some(row) {
+    invariant covers(rows, first, from) and (from == last or @by_start.has(from))
+    invariant every done in rows { @has(done) }
+
     from = row.to
     rows.push(row)
   }
@@ -115,6 +211,8 @@ fn Rows.in_order(self, first: Chainage) -> List<Stretch> {
 }
 
 fn union<T: Equal + Copy>(a: [T], b: [T], position: fn(T) -> Int) -> List<T> {
+  claim every item in a + b { result.has(item) }
+
   var both = (a + b).sorted_by(position)
   both.dedup()
   both

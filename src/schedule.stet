@@ -33,7 +33,7 @@ pub data Stretch {
 }
 
 // The stretches go from one chainage to the other, with no gap or overlap.
-spec fn covers(stretches: [Stretch], from: Int, to: Int) -> Bool {
+pub spec fn covers(stretches: [Stretch], from: Int, to: Int) -> Bool {
   if stretches.is_empty() { return from == to }
   stretches[0].from == from
     and stretches[stretches.size - 1].to == to
@@ -45,7 +45,7 @@ spec fn length_in(stretches: [Stretch], rating: Rating) -> Int {
   stretches.sum(stretch => if stretch.rating == rating { stretch.to - stretch.from } else { 0 })
 }
 
-spec fn sum_of_totals(stretches: [Stretch]) -> Int {
+pub spec fn sum_of_totals(stretches: [Stretch]) -> Int {
   ratings.sum(rating => length_in(stretches, rating))
 }
 

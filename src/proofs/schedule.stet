@@ -1,7 +1,7 @@
 // Why the totals add up to the tunnel's length.
 part of schedule
 
-proof fn totals_add_up(stretches: [Stretch], from: Int, to: Int) {
+pub proof fn totals_add_up(stretches: [Stretch], from: Int, to: Int) {
   require covers(stretches, from, to)
   claim sum_of_totals(stretches) == to - from
 
