@@ -2,7 +2,9 @@
 part proofs/folding
 
 import ./schedule { Rating, Stretch, covers, lower }
-import ./site { Chainage }
+import ./section { Section }
+import ./site { Chainage, Tunnel }
+import ./slicing
 
 const metre = 1000
 
@@ -33,6 +35,15 @@ spec fn loses_nothing(row: Stretch, stretches: [Stretch]) -> Bool {
   }
 }
 
+// If the row has a class, each stretch that it overlaps has that class or a better one.
+spec fn is_fairly_rated(row: Stretch, stretches: [Stretch]) -> Bool {
+  every stretch in stretches {
+    if overlap(row, stretch) and row.rating is :rock(class) {
+      stretch.rating is :rock(own) and class.lowest <= own.lowest
+    }
+  }
+}
+
 // A neighbor keeps its class, so folding could pass off poor or unknown ground as better rock. That
 // is judged on the finished rows, since a later fold may put right what an earlier one did.
 pub fn folded(stretches: [Stretch], shortest: Shortest) -> List<Stretch> {
@@ -41,7 +52,9 @@ pub fn folded(stretches: [Stretch], shortest: Shortest) -> List<Stretch> {
   proved require is_unbroken(stretches)
   claim covers(result, first, last)
   claim schedule.sum_of_totals(result) == last - first
-  claim every row in result { loses_nothing(row, stretches) }
+  claim every row in result {
+    loses_nothing(row, stretches) and is_fairly_rated(row, stretches)
+  }
 
   var rows = folded_into(:of_any_class, stretches, shortest)
   if overrates(rows, stretches) { rows = folded_into(:no_better, stretches, shortest) }
@@ -49,7 +62,46 @@ pub fn folded(stretches: [Stretch], shortest: Shortest) -> List<Stretch> {
   rows
 }
 
+// The harm to prevent: ground that is poorer than its row says, or that nothing is known of.
+pub proof fn no_row_is_better_than_its_ground(
+  section: Section,
+  tunnel: Tunnel,
+  shortest: Shortest,
+) {
+  claim every row in folded(schedule.stretches_of(section, tunnel), shortest) {
+    every slice in slicing.slices_of(tunnel) {
+      every point in slice.points() {
+        if row.from <= point.chainage < row.to
+            and row.rating is :rock(class)
+            and schedule.counts(section, point) {
+          section.ground_at(point) is :known(_, some(found)) and found.rqd >= class.lowest
+        }
+      }
+    }
+  }
+
+  spec stretches = schedule.stretches_of(section, tunnel)
+  spec rows = folded(stretches, shortest)
+  stretches_rise(rows)
+  prove every row in rows {
+    every slice in slicing.slices_of(tunnel) {
+      every point in slice.points() {
+        if row.from <= point.chainage < row.to {
+          any stretch in stretches { stretch.from <= point.chainage < stretch.to }
+        }
+      }
+    }
+  } by {
+    every_chainage_has_a_stretch(stretches)
+  }
+}
+
 fn overrates(rows: [Stretch], stretches: [Stretch]) -> Bool {
+  proved require is_unbroken(rows) and is_unbroken(stretches)
+  proved require every row in rows { loses_nothing(row, stretches) }
+  claim result or every row in rows { is_fairly_rated(row, stretches) }
+
+  proof stretches_rise(rows)
   stretches.any(stretch => {
     row = rows[rows.partition_point(row => row.to <= stretch.from)]
     is_better(row.rating, stretch.rating)
@@ -72,11 +124,15 @@ fn folded_into(neighbors: Neighbors, stretches: [Stretch], shortest: Shortest) -
   proved require is_unbroken(stretches)
   claim covers(result, stretches[0].from, stretches[stretches.size - 1].to)
   claim every row in result { loses_nothing(row, stretches) }
+  claim if neighbors is :no_better {
+    every row in result { is_fairly_rated(row, stretches) }
+  }
 
   var rows = Rows(stretches)
   var queue = Heap.of(stretches.map(turn_of), (a, b) => a < b)
   while queue.pop((a, b) => a < b) is some((length, from)) and length < shortest * metre {
     invariant rows.unfolded == stretches
+    invariant if neighbors is :no_better { rows.are_fairly_rated() }
 
     // A row that has grown or been folded since it was queued has lost this turn.
     short = rows.starting_at(from) else continue
@@ -132,10 +188,14 @@ spec fn are_linked(
 
 spec fn Rows.has(self, row: Stretch) -> Bool { @by_start.get(row.from) == row }
 
+spec fn Rows.are_fairly_rated(self) -> Bool {
+  every _, row in @by_start { is_fairly_rated(row, @unfolded) }
+}
+
 fn Rows.new(stretches: [Stretch]) -> Rows {
   spec first = stretches[0].from
   proved require is_unbroken(stretches)
-  claim result.unfolded == stretches
+  claim result.unfolded == stretches and result.are_fairly_rated()
 
   var by_start = Map<Chainage, Stretch>(), start_by_end = Map<Chainage, Chainage>()
   for at, stretch in stretches {
@@ -172,6 +232,9 @@ fn Rows.join(edit self, keeper: Stretch, other: Stretch) -> Stretch {
   proved require keeper.to == other.from or other.to == keeper.from
   proved require keeper.rating is not :open_air and other.rating is not :open_air
   claim @has(result) and result.rating == keeper.rating and @unfolded == old @unfolded
+  claim if (old self).are_fairly_rated() and not is_better(keeper.rating, other.rating) {
+    @are_fairly_rated()
+  }
 
   row = Stretch {
     from: min(keeper.from, other.from),
@@ -184,6 +247,12 @@ fn Rows.join(edit self, keeper: Stretch, other: Stretch) -> Stretch {
 
   prove loses_nothing(keeper, @unfolded) and loses_nothing(other, @unfolded)
   prove loses_nothing(row, @unfolded)
+  prove if @are_fairly_rated() and not is_better(keeper.rating, other.rating) {
+    is_fairly_rated(keeper, @unfolded)
+      and is_fairly_rated(other, @unfolded)
+      and is_fairly_rated(row, @unfolded)
+  }
+
   cut = max(keeper.from, other.from)
   @by_start.swap_remove(cut)
   @start_by_end.swap_remove(cut)

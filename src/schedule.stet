@@ -54,7 +54,7 @@ spec fn fill_at(section: Section, point: Point) -> Fill {
 }
 
 // A point counts unless it's outside the ground or exactly on a fault.
-spec fn counts(section: Section, point: Point) -> Bool {
+pub spec fn counts(section: Section, point: Point) -> Bool {
   fill_at(section, point) is not :blank
     and every fault in section.cores.site.faults { blocks.offset(fault, point) != 0 }
 }
