@@ -127,6 +127,32 @@ as one that crosses a fault, doesn't count, even if the tunnel passes through it
 A tunnel that is 10 km long and 10 m high takes a few seconds. The largest takes about a minute on
 four cores.
 
+### Folding short stretches
+
+    out/rqd-section site.txt section.ppm --schedule --shortest 10
+
+`--shortest` takes a whole number of metres, from 1 to 1000, and needs `--schedule`. A stretch is
+short if its length is less than that. Until there's none left to fold:
+
+1. The shortest of the short stretches that can be folded is taken.
+2. It's folded into the longer of its neighbors. A tie, here or above, goes to the lower chainage.
+3. The neighbor grows, and keeps its class. It has the lower of their lowest RQDs, and the
+   formations and faults of both.
+4. If it's now next to a stretch with the same class, formations and faults, they become one.
+
+Open air is never folded, and isn't a neighbor. A short stretch with no neighbor stays as it is. The
+totals are those of the printed rows, and the picture and the warnings don't change. The rows above
+become:
+
+    From  To  Length  Class      Lowest RQD  Formations  Faults
+    5     37  32      Poor       48          Sandstone   -
+    37    75  38      Very poor  21          Sandstone   F1
+
+**Folding never makes ground look better than it is, so some short rows may stay.** If those steps
+would end with a row that has a better class than a stretch in it, or a class over `Unknown` ground,
+the tunnel is folded afresh, and a stretch goes only into a neighbor that is no better. So 2 m of
+Very poor rock between two Good stretches keeps its row.
+
 NOTES.md has the finer rules.
 
 ## What's proved, and what's only tested
@@ -164,9 +190,13 @@ Proved, for every site and point:
   else. Each slice is judged at just the points that are given above.
 - **Stretches.** They cover the tunnel from end to end, with no gap or overlap, and the seven totals
   add up to its length.
-- **A stretch's class.** It's the one that the rules above give each of its slices, from the class
-  or the hatching that the picture is given for each point. So no stretch has a better class than a
-  point that counts in it, or any class if one of those is hatched.
+- **A stretch's class.** Before any folding, it's the one that the rules above give each of its
+  slices, from the class or the hatching that the picture is given for each point. So no stretch has
+  a better class than a point that counts in it, or any class if one of those is hatched.
+- **Folding.** The rows still cover the tunnel, with no gap or overlap, and the totals still add up.
+  Each stretch is wholly in one row, which lists all its formations and faults, and is open air just
+  if the stretch is. No row has a better class than a point that counts in it, or any class if one
+  of those is hatched or a stretch in it is `Unknown`. Which stretches are folded is only tested.
 - **Order.** The reader gives boreholes in order of chainage, and intervals and runs in order of
   depth with no overlaps. The types require that of any other code too, and check it at run time.
 - **Saving.** No picture is saved unless the reader accepted the site file. No schedule is printed
@@ -194,6 +224,9 @@ Only tested:
   What is under a name isn't checked, and the shapes of the letters are taken as given.
 - A stretch's lowest RQD, formations and faults, which slices are joined, and the schedule's text.
   The schedules of 1,000 small made-up sites are compared with those of a slow, plain model.
+- Which stretches are folded and into which neighbor, a folded row's exact class and lowest RQD, and
+  that it lists no other names and has them in order. 10,000 made-up schedules are folded by a slow,
+  plain model too.
 - The tunnel's outline, its legend and its warning. In 12 made-up sites the outline is followed all
   the way, and every other pixel above the legend's lines has to be as it is without the tunnel.
 - That a crash or a failing disk leaves the old picture or the whole new one, and that the site file
