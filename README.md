@@ -157,6 +157,10 @@ NOTES.md has the finer rules.
 
 ## What's proved, and what's only tested
 
+The *bedding* is the line that is followed from a point to the borehole on each side. Except in one
+rock, **its slope is only tested.** If it's wrong, a point draws on the wrong depths, and poor rock
+can get a better class though every rule below holds.
+
 Proved, for every site and point:
 - **Classes.** Each RQD from 0 to 100 is in exactly one band and gets that band's class. A higher
   RQD never gets a poorer class. Ground is given a class if it has an RQD, and is marked for
@@ -173,10 +177,10 @@ Proved, for every site and point:
 - **Extent.** A point is left blank just if it's above the surface or past the outer holes. Ground
   below the line from the end of one hole to the end of the next is unknown.
 - **Formations.** A point's formation was logged by a neighboring hole, on the point's side of every
-  fault. It's the one at the nearer hole that the point's bedding reaches within that block, and
-  that bedding passes within a millimetre of the point. A point that is above the ends of the holes,
-  and not on a fault, lacks a formation only if the bedding reaches neither log, or reaches a gap.
-  It doesn't reach a hole at which its bed pinches out.
+  fault. It's the one that the bedding leads to in the nearer hole. The farther hole is used if the
+  bedding misses the nearer one's log in that block, or the bed pinches out there. Ground above the
+  ends of the holes lacks a formation only on a fault, or if the bedding leads to a gap or to
+  neither log.
 - **One rock.** Where both holes' collars are on the point's side of every fault, and they logged
   just one formation on that side, the point draws on each at its own depth below the surface,
   rounded down to the millimetre. If both logged that rock from collar to end, all on the point's
@@ -190,27 +194,30 @@ Proved, for every site and point:
   else. Each slice is judged at just the points that are given above.
 - **Stretches.** They cover the tunnel from end to end, with no gap or overlap, and the seven totals
   add up to its length.
-- **A stretch's class.** Before any folding, it's the one that the rules above give each of its
-  slices, from the class or the hatching that the picture is given for each point. So no stretch has
-  a better class than a point that counts in it, or any class if one of those is hatched.
+- **A stretch's class.** Before any folding, a stretch has the poorest class among the points that
+  count in it. It has no class if none counts, or if one that does is hatched. Each point has the
+  class or the hatching that the picture is given for it. That says nothing of the ground between
+  the points, or of a run that colors no ground.
 - **Folding.** The rows still cover the tunnel, with no gap or overlap, and the totals still add up.
   Each stretch is wholly in one row, which lists all its formations and faults, and is open air just
   if the stretch is. No row has a better class than a point that counts in it, or any class if one
-  of those is hatched or a stretch in it is `Unknown`. Which stretches are folded is only tested.
+  of those is hatched or a stretch in it is `Unknown`. **Nothing proved limits how far good rock is
+  marked down:** a long row can take the class of its poorest metre, or be all `Unknown`.
 - **Order.** The reader gives boreholes in order of chainage, and intervals and runs in order of
   depth with no overlaps. The types require that of any other code too, and check it at run time.
 - **Saving.** No picture is saved unless the reader accepted the site file. No schedule is printed
   unless the picture was saved.
 
-The proofs stop at the slope of any other bedding, at the text of the site file and of the schedule,
-and at the pixels. They cover calls that finish: outside the reader, overflow and indexes are
-checked at run time, where the compiler hasn't ruled them out.
+The proofs don't cover reading the site file's text, writing the schedule's text, or drawing the
+pixels. Nor do they rule out a crash: outside the reader, an overflow or a bad index may be caught
+only at run time, and stop the command.
 
 Only tested:
 - Which beds are tied to which, that ties never cross, and where a bed pinches out. That sets the
   bedding, and so where contacts run between the holes and which ground the bedding leaves unknown.
   Where the holes have the same beds, made-up sites are compared with straight lines. The matching
-  of short logs is compared with every other way to match them, and level beds have to stay level.
+  of short logs is compared with every other way to match them. Level beds have to stay level when
+  one hole meets a lens, but that isn't tested for logs with gaps.
 - That one rock also follows the surface from a collar that is exactly on a fault, and that the
   guess isn't made for any other block.
 - That each fault that misses gets its warning, in order, and isn't drawn, and that one with ground
