@@ -561,3 +561,91 @@ test "a crushed seam keeps its row, however short it is" with scenarios {
     """
   expect_schedule(text, schedule, options: " --shortest 10 --width 800 --height 500")
 }
+
+// Very poor rock down to 24 m, in a granite whose runs are clear of 5 to 5.1 m and 50 to 50.1 m.
+const runs_around_gaps = """
+  run 2 5 20
+  run 5.1 20 20
+  run 20 24 20
+  run 24 28 95
+  run 28 50 95
+  run 50.1 60 95
+  """
+
+fn all_very_poor(formation: Str) -> Text {
+  """
+    From | To | Length | Class | Lowest RQD | Formations | Faults
+    0 | 100 | 100 | Very poor | 20 | {formation} | -
+
+    Class | Length
+    Very poor | 100
+    Poor | 0
+    Fair | 0
+    Good | 0
+    Excellent | 0
+    Unknown | 0
+    Open air | 0
+
+    """
+}
+
+test "a gap in one log isn't joined to a gap in the other" with scenarios {
+  text = """
+    borehole A 0 100
+    formation 0 2 Till
+    formation 2 5 Granite
+    formation 5.1 60 Granite
+    {runs_around_gaps}
+    borehole B 100 100
+    formation 0 2 Till
+    formation 2 50 Granite
+    formation 50.1 60 Granite
+    {runs_around_gaps}
+    tunnel 4 0 82 100 82
+    """
+  expect_schedule(text, all_very_poor("Granite"))
+}
+
+test "a gap in one log isn't joined to a thin bed in the other" with scenarios {
+  text = """
+    borehole A 0 100
+    formation 0 2 Till
+    formation 2 5 Granite
+    formation 5.1 60 Granite
+    run 2 5 20
+    run 5.1 20 20
+    run 20 24 20
+    run 24 28 95
+    run 28 60 95
+    borehole B 100 100
+    formation 0 12 Till
+    formation 12 60 Granite
+    formation 60 60.02 Dolerite
+    formation 60.02 70 Granite
+    run 12 30 20
+    run 30 34 20
+    run 34 38 95
+    run 38 60 95
+    run 60.02 70 95
+    tunnel 4 0 68 100 68
+    """
+  schedule = """
+    From | To | Length | Class | Lowest RQD | Formations | Faults
+    0 | 23 | 23 | Excellent | 90 | Granite | -
+    23 | 31 | 8 | Good | 75 | Granite | -
+    31 | 44 | 13 | Fair | 50 | Granite | -
+    44 | 57 | 13 | Poor | 26 | Granite | -
+    57 | 100 | 43 | Very poor | 20 | Granite | -
+
+    Class | Length
+    Very poor | 43
+    Poor | 13
+    Fair | 13
+    Good | 8
+    Excellent | 23
+    Unknown | 0
+    Open air | 0
+
+    """
+  expect_schedule(text, schedule)
+}
