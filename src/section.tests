@@ -1,5 +1,6 @@
+import random { Rng }
 import ./samples
-import ./site { Run }
+import ./site { Interval, Run, Span }
 import ./site_file
 
 // What is at a chainage and an elevation, in metres.
@@ -357,4 +358,55 @@ test "one rock follows the surface in the block where both holes begin, and is l
       expect placed.bedding == expected
     }
   }
+}
+
+// About half of the beds lose some of their inside. A fault may cross the gap that this leaves.
+fn with_gaps(hole: Borehole, edit rng: Rng) -> Borehole {
+  var intervals = List<Interval>()
+  for bed in hole.intervals {
+    Span { top, bottom } = bed.span
+    if bottom - top < 3 or rng.chance(0.5) {
+      intervals.push(bed)
+      continue
+    }
+
+    from = rng.between(top + 1, bottom - 2)
+    intervals.push(Interval { ..bed, span: Span { top, bottom: from } })
+    intervals.push(Interval {
+      ..bed,
+      span: Span { top: rng.between(from + 1, bottom - 1), bottom },
+    })
+  }
+
+  Borehole { ..hole, intervals }
+}
+
+test "gaps inside formations make some ground unknown, and move no formation and no bedding" {
+  var hidden = 0
+  for seed in 0..1000 {
+    var rng = random.new(u64(seed))
+    whole = samples.broken(u64(seed))
+    holes = whole.boreholes.map(hole => with_gaps(hole, edit rng))
+    filled = Section(whole)
+    gapped = Section(Site { ..whole, boreholes: holes })
+    for _ in 0..200 {
+      panel = rng.below(holes.size - 1)
+      point = Point {
+        chainage: rng.between(holes[panel].chainage, holes[panel + 1].chainage),
+        elevation: rng.between(whole.lowest_end(), whole.highest_collar()),
+      }
+
+      expected = filled.place(panel, point)
+      placed = gapped.place(panel, point)
+      if placed is none and expected is some(lost) {
+        expect logged_at(holes[panel], lost.bedding.left) is none
+          or logged_at(holes[panel + 1], lost.bedding.right) is none
+        hidden += 1
+      } else {
+        expect (seed, placed) == (seed, expected)
+      }
+    }
+  }
+
+  expect hidden > 1000
 }
