@@ -26,6 +26,8 @@
 12. The schedule and the picture agree about the ground at every point, so rules 2 and 3 hold for
     the schedule too.
 13. Folding loses no formation or fault: each is still listed in the row that covers its place.
+14. A gap inside one formation is never joined to anything in the next hole. It leaves the bedding
+    as it would be with the gap filled in.
 
 ## Other rules
 - The ground surface runs straight from collar to collar. Nothing is drawn past the outer holes.
@@ -42,9 +44,10 @@
 - Where only one of the two holes enters a block, its beds run level.
 - A hole whose collar is exactly on a fault begins in the block below it.
 - The bedding of one rock follows the surface even if one of the two holes has nothing but a gap in
-  that block. A gap follows it too, and isn't joined to a gap in the other hole.
+  that block.
 - Where two holes disagree and no contact can be tied, each one's formation reaches halfway.
-- A gap in a formation log is unknown ground, and a run in it is left out with a warning.
+- A gap in a formation log is unknown ground, and a run in it is left out with a warning. A gap is
+  inside a formation if that one is logged just above it and just below it, even across a fault.
 - An interpolated RQD is rounded down, so rounding never improves its class.
 - A point that is exactly on a fault has no side, so it's unknown, even at a borehole. The fault's
   line covers it.

@@ -55,6 +55,9 @@ holes are weighted by nearness.
 Beds are joined by name, as many as can be, so beds that repeat may be joined wrongly. Giving them
 different names, such as `Upper shale` and `Lower shale`, settles it.
 
+A gap in a log is unknown ground. If it's inside one formation, it leaves the bedding as it would be
+with the gap filled in, and its hatching follows that bedding toward the next hole.
+
 Where two neighboring holes both begin in one fault block, and all that they logged in it is one
 formation, there's no contact to follow. The bedding there follows the surface, so a point draws on
 each hole at its own depth below the surface. **This is a guess at the ground.** It suits rock that
@@ -217,7 +220,9 @@ Only tested:
   bedding, and so where contacts run between the holes and which ground the bedding leaves unknown.
   Where the holes have the same beds, made-up sites are compared with straight lines. The matching
   of short logs is compared with every other way to match them. Level beds have to stay level when
-  one hole meets a lens, but that isn't tested for logs with gaps.
+  one hole meets a lens.
+- That a gap inside a formation doesn't move the bedding. 1,000 made-up sites, most of them faulted,
+  are compared with and without such gaps.
 - That one rock also follows the surface from a collar that is exactly on a fault, and that the
   guess isn't made for any other block.
 - That each fault that misses gets its warning, in order, and isn't drawn, and that one with ground

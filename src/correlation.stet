@@ -13,9 +13,10 @@ pub type Column {
   chainage: Chainage,
   collar: Elevation,
   pub readonly stretch: Span?,
-  beds: List<Interval>,
+  logged: List<Interval>,  // This says which formation is at a depth.
+  beds: List<Interval>,    // These set the bedding, and have no gap inside a formation.
 }
-  claim intervals_descend(@beds)
+  claim intervals_descend(@logged)
 
 // A line along the bedding, by the depth at which it reaches each hole. That may be above the
 // collar or below the end of the log.
@@ -39,22 +40,39 @@ pub spec fn Column.is_part_of(self, hole: Borehole) -> Bool {
 }
 
 pub spec fn Column.has(self, depth: Int, formation: Formation) -> Bool {
-  is_logged(@beds, depth, formation)
+  is_logged(@logged, depth, formation)
 }
 
 pub fn Column.new(hole: Borehole, stretch: Span?) -> Column {
   claim result.stretch == stretch and result.is_part_of(hole)
 
   proof site.logs_are_in_order(hole)
-  beds = hole.intervals.filter_map(interval => {
+  Column {
+    chainage: hole.chainage,
+    collar: hole.collar,
+    stretch,
+    logged: parts_within(stretch, hole.intervals),
+    beds: parts_within(stretch, with_gaps_filled(hole.intervals)),
+  }
+}
+
+fn parts_within(stretch: Span?, intervals: [Interval]) -> List<Interval> {
+  intervals.filter_map(interval => {
     inside = try stretch
     if not interval.span.overlaps(inside) { return none }
     top = max(interval.span.top, inside.top)
     bottom = min(interval.span.bottom, inside.bottom)
     Interval { span: Span { top, bottom }, formation: interval.formation }
   })
+}
 
-  Column { chainage: hole.chainage, collar: hole.collar, stretch, beds }
+// Fills each gap that has one formation above and below it. This needs the whole log, since a fault
+// may cross the gap.
+fn with_gaps_filled(intervals: [Interval]) -> List<Interval> {
+  intervals.chunks_by(interval => interval.formation).map(row => Interval {
+    span: Span { top: row[0].span.top, bottom: row[row.size - 1].span.bottom },
+    formation: row[0].formation,
+  })
 }
 
 pub fn Column.reaches(self, depth: Int) -> Bool {
@@ -64,7 +82,7 @@ pub fn Column.reaches(self, depth: Int) -> Bool {
 fn Column.formation_at(self, depth: Int) -> Formation? {
   claim every formation: Formation { (result == formation) == @has(depth, formation) }
 
-  bed = try @beds.get(@beds.partition_point(bed => bed.span.bottom <= depth))
+  bed = try @logged.get(@logged.partition_point(bed => bed.span.bottom <= depth))
   if bed.span.top <= depth { bed.formation } else { none }
 }
 
@@ -77,7 +95,7 @@ fn Column.beds_to_match(self) -> List<Bed> {
 }
 
 fn Column.edges(self) -> List<Int> {
-  @beds.flat_map(bed => [Int(bed.span.top), Int(bed.span.bottom)])
+  @logged.flat_map(bed => [Int(bed.span.top), Int(bed.span.bottom)])
 }
 
 // The top of the first bed and the bottom of the last are just where the column ends, at the
@@ -99,11 +117,11 @@ fn Column.lenses(self, beds: Beds, host: Formation) -> List<List<Span>> {
 
 // Both holes begin in the block, and all that they logged in it is one formation.
 pub fn are_one_rock(left: Column, right: Column) -> Bool {
-  rock = (left.beds.first() else right.beds.first())?.formation
+  rock = (left.logged.first() else right.logged.first())?.formation
   left.reaches(0)
     and right.reaches(0)
-    and left.beds.all(bed => bed.formation == rock)
-    and right.beds.all(bed => bed.formation == rock)
+    and left.logged.all(bed => bed.formation == rock)
+    and right.logged.all(bed => bed.formation == rock)
 }
 
 pub fn Correlation.new(take left: Column, take right: Column) -> Correlation {
@@ -362,6 +380,6 @@ pub proof fn one_rock_is_recognized(left: Column, right: Column, rock: Formation
   require left.reaches(0), left.has_only(rock), right.reaches(0), right.has_only(rock)
   claim are_one_rock(left, right)
 
-  prove every bed in left.beds { left.has(bed.span.top, bed.formation) }
-  prove every bed in right.beds { right.has(bed.span.top, bed.formation) }
+  prove every bed in left.logged { left.has(bed.span.top, bed.formation) }
+  prove every bed in right.logged { right.has(bed.span.top, bed.formation) }
 }
