@@ -649,3 +649,30 @@ test "a gap in one log isn't joined to a thin bed in the other" with scenarios {
     """
   expect_schedule(text, schedule)
 }
+
+test "two beds with different names aren't drawn as one seam" with scenarios {
+  runs = """
+    run 0 5 20
+    run 5 6 20
+    run 6 20 20
+    run 20 24 20
+    run 24 28 95
+    run 28 50 95
+    run 50 51 95
+    run 51 60 95
+    """
+  text = """
+    borehole A 0 100
+    formation 0 5 Sandstone
+    formation 5 6 Upper shale
+    formation 6 60 Sandstone
+    {runs}
+    borehole B 100 100
+    formation 0 50 Sandstone
+    formation 50 51 Lower shale
+    formation 51 60 Sandstone
+    {runs}
+    tunnel 4 0 82 100 82
+    """
+  expect_schedule(text, all_very_poor("Sandstone"))
+}
