@@ -26,8 +26,8 @@
 12. The schedule and the picture agree about the ground at every point, so rules 2 and 3 hold for
     the schedule too.
 13. Folding loses no formation or fault: each is still listed in the row that covers its place.
-14. A gap inside one formation is never joined to anything in the next hole. It leaves the bedding
-    as it would be with the gap filled in.
+14. Inside one formation, gaps and differently named beds are never joined from hole to hole. A
+    gap there leaves the bedding as it would be with the gap filled in.
 
 ## Other rules
 - The ground surface runs straight from collar to collar. Nothing is drawn past the outer holes.
@@ -38,7 +38,8 @@
 - Ground below the line from the end of one hole to the end of the next is unknown, and so is ground
   whose bedding reaches neither hole's log within its block.
 - Beds are matched by name, in order, as many as can be and then with their contacts as flat as can
-  be. So level beds that alternate are drawn dipping, if that pairs more of them.
+  be. So level beds that alternate are drawn dipping, if that pairs more of them. A formation counts
+  as one bed until another bed is matched, however many lenses or gaps break it up.
 - A bed that only one hole met pinches out at the other. Below a shorter hole it carries on,
   parallel to the nearest contact.
 - Where only one of the two holes enters a block, its beds run level.

@@ -55,6 +55,14 @@ holes are weighted by nearness.
 Beds are joined by name, as many as can be, so beds that repeat may be joined wrongly. Giving them
 different names, such as `Upper shale` and `Lower shale`, settles it.
 
+A bed that only one hole met, inside a formation that both did, is a lens. It pinches out at the
+other hole, where the bedding through its middle arrives. If that is inside one of the other hole's
+lenses, the two would run into each other, and the logs can't settle it. Then **the lens whose
+middle is higher in the bedding passes over the other,** or on a tie the one from the lower
+chainage. A lens that would have ended inside the other pinches out at its top or its bottom
+instead, so the two are never joined. Different beds that lie between the same two formations, and
+not inside one, aren't lenses. Each of those reaches halfway.
+
 A gap in a log is unknown ground. If it's inside one formation, it leaves the bedding as it would be
 with the gap filled in, and its hatching follows that bedding toward the next hole.
 
@@ -221,6 +229,8 @@ Only tested:
   Where the holes have the same beds, made-up sites are compared with straight lines. The matching
   of short logs is compared with every other way to match them. Level beds have to stay level when
   one hole meets a lens.
+- That lenses with different names aren't joined. In 2,000 made-up pairs of holes, each lens has to
+  run as it does when it's the only one, or else pinch out at the edge of one that is in its way.
 - That a gap inside a formation doesn't move the bedding. 1,000 made-up sites, most of them faulted,
   are compared with and without such gaps.
 - That one rock also follows the surface from a collar that is exactly on a fault, and that the

@@ -69,10 +69,17 @@ fn parts_within(stretch: Span?, intervals: [Interval]) -> List<Interval> {
 // Fills each gap that has one formation above and below it. This needs the whole log, since a fault
 // may cross the gap.
 fn with_gaps_filled(intervals: [Interval]) -> List<Interval> {
-  intervals.chunks_by(interval => interval.formation).map(row => Interval {
-    span: Span { top: row[0].span.top, bottom: row[row.size - 1].span.bottom },
-    formation: row[0].formation,
-  })
+  intervals
+    .chunks_by(interval => interval.formation)
+    .map(row => Interval { span: span_over(row), formation: row[0].formation })
+}
+
+fn span_over(row: [Interval]) -> Span {
+  Span { top: row[0].span.top, bottom: row[row.size - 1].span.bottom }
+}
+
+fn edges_of(intervals: [Interval]) -> List<Int> {
+  intervals.flat_map(interval => [Int(interval.span.top), Int(interval.span.bottom)])
 }
 
 pub fn Column.reaches(self, depth: Int) -> Bool {
@@ -94,25 +101,21 @@ fn Column.beds_to_match(self) -> List<Bed> {
   })
 }
 
-fn Column.edges(self) -> List<Int> {
-  @logged.flat_map(bed => [Int(bed.span.top), Int(bed.span.bottom)])
-}
-
 // The top of the first bed and the bottom of the last are just where the column ends, at the
 // ground, a fault or the end of the hole. Every other boundary is a contact.
 fn Column.has_contact_above(self, beds: Beds) -> Bool { beds.first > 0 }
 fn Column.has_contact_below(self, beds: Beds) -> Bool { beds.last < @beds.size - 1 }
 
-fn Column.span_of(self, beds: Beds) -> Span {
-  Span { top: @beds[beds.first].span.top, bottom: @beds[beds.last].span.bottom }
-}
+fn Column.span_of(self, beds: Beds) -> Span { span_over(@beds[beds.first..beds.last + 1]) }
 
-// Each lens is one or more beds in a row that aren't of the host formation.
-fn Column.lenses(self, beds: Beds, host: Formation) -> List<List<Span>> {
+// One or more beds in a row that only one hole met, inside a host formation that both did.
+data Lens { span: Span, contacts: List<Int> }
+
+fn Column.lenses(self, beds: Beds, host: Formation) -> List<Lens> {
   @beds[beds.first..beds.last]
     .chunks_by(bed => bed.formation == host)
     .filter(row => row[0].formation != host)
-    .map(row => row.map(bed => bed.span))
+    .map(row => Lens { span: span_over(row), contacts: edges_of(row) })
 }
 
 // Both holes begin in the block, and all that they logged in it is one formation.
@@ -192,28 +195,49 @@ fn Correlation.contacts_past_an_end(self, matches: [Match]) -> List<Tie> {
   ties
 }
 
+// Each lens runs as it would alone, but ends beside any of the other hole's that is in its way.
 fn Correlation.lens_contacts(self, matches: [Match]) -> List<Tie> {
   var ties = List<Tie>()
   for pair in matches {
-    for lens in @left.lenses(pair.left, pair.formation) {
+    in_left = @left.lenses(pair.left, pair.formation)
+    in_right = @right.lenses(pair.right, pair.formation)
+    for lens in in_left {
+      above = in_right.partition_point(other => not @passes_over(lens, other))
       ends = carry_lens(lens, @right.span_of(pair.right), depth => @from_left(depth))
-      ties.append(ends.map(((left, right)) => Tie { left, right }))
+      for (left, right) in ends {
+        ties.push(Tie { left, right: clear_of(in_right, above, right) })
+      }
     }
 
-    for lens in @right.lenses(pair.right, pair.formation) {
+    for lens in in_right {
+      above = in_left.partition_point(other => @passes_over(other, lens))
       ends = carry_lens(lens, @left.span_of(pair.left), depth => @from_right(depth))
-      ties.append(ends.map(((right, left)) => Tie { left, right }))
+      for (right, left) in ends {
+        ties.push(Tie { left: clear_of(in_left, above, left), right })
+      }
     }
   }
 
   ties
 }
 
+// The lens whose middle is higher in the bedding passes over the other, or on a tie the left one.
+fn Correlation.passes_over(self, left: Lens, right: Lens) -> Bool {
+  @from_left(left.span.middle()) <= right.span.middle()
+}
+
+// The nearest depth in a hole that has the first `above` of its lenses over it, and the rest under.
+fn clear_of(lenses: [Lens], above: Size, depth: Int) -> Int {
+  if lenses.get(above - 1) is some(upper) and depth < upper.span.bottom { return upper.span.bottom }
+  if lenses.get(above) is some(lower) and depth > lower.span.top { return lower.span.top }
+  depth
+}
+
 // Pairs each contact of a lens with its depth at the other hole. If that hole logged the host where
 // the lens would be, the lens thins to nothing there. Otherwise it passes above or below the log.
-fn carry_lens(lens: [Span], host: Span, follow: fn(Int) -> Int) -> List<(Int, Int)> {
-  tip = follow((lens[0].top + lens[lens.size - 1].bottom) / 2)
-  lens.flat_map(bed => [bed.top, bed.bottom]).map(depth => {
+fn carry_lens(lens: Lens, host: Span, follow: fn(Int) -> Int) -> List<(Int, Int)> {
+  tip = follow(lens.span.middle())
+  lens.contacts.map(depth => {
     there = if tip < host.top {
       min(follow(depth), host.top)
     } else if tip >= host.bottom {
@@ -237,8 +261,8 @@ fn Correlation.from_right(self, depth: Int) -> Int {
 
 // The lines along the bedding through the top and the bottom of each bed that either hole logged.
 pub fn Correlation.bed_edges(self) -> List<Tie> {
-  @left.edges().map(depth => Tie { left: depth, right: @from_left(depth) })
-    + @right.edges().map(depth => Tie { left: @from_right(depth), right: depth })
+  edges_of(@left.logged).map(depth => Tie { left: depth, right: @from_left(depth) })
+    + edges_of(@right.logged).map(depth => Tie { left: @from_right(depth), right: depth })
 }
 
 // A line along the bedding, and whether its bed thins to nothing at either hole.

@@ -49,6 +49,17 @@ test "a lens thins along the bedding" {
   expect between("aaaaaaaaaa", "aaddddaaaa").log_at(50, 10) == "aaaddaaaaa"
 }
 
+test "lenses with different names each pinch out, and those with one name are joined" {
+  expect between("abbbbaaaaaaaaa", "aaaaaaaaacccca").log_at(50, 14) == "aabbaaaaaaccaa"
+  expect between("abbbbaaaaaaaaa", "aaaaaaaaabbbba").log_at(50, 14) == "aaaaabbbbaaaaa"
+}
+
+test "of two lenses that would run into each other, the higher passes over, or on a tie the left" {
+  expect between("aaabbbbbba", "accccccaaa").log_at(50, 10) == "aacccbbbaa"
+  expect between("aabbbbaa", "aaccccaa").log_at(25, 8) == "aabbbcaa"
+  expect between("aabbbbaa", "aaccccaa").log_at(75, 8) == "aabcccaa"
+}
+
 test "a contact below a short hole runs parallel to the one above it" {
   expect between("abbbbcccc", "aaabb").log_at(50, 9) == "aabbbbccc"
   expect between("aaabb", "abbbbcccc").log_at(50, 9) == "aabbbbccc"

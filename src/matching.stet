@@ -25,7 +25,8 @@ type Search { left: [Bed], right: [Bed], best: List<List<Score>> }
 
 // Finds as many matches as there can be, and where there's a choice, the flattest. Both logs, and
 // the matches, run from the top down. Matches never cross, and no bed of a match's formation is
-// left unmatched between it and the next match, or the one before.
+// left unmatched between it and the next match, or the one before. No two matches in a row are of
+// one formation, since that would join whatever each hole met between them.
 pub fn match_beds(left: [Bed], right: [Bed]) -> List<Match> {
   search = Search(left, right)
   var matches = List<Match>()
@@ -77,7 +78,9 @@ fn Search.best_step(self, at: Pair) -> Step? {
   formation = @left[at.left].formation
   in_left = first_beds(@left, at.left + 1, until: formation)
   in_right = first_beds(@right, at.right + 1, until: formation)
-  var steps = pairs_of(in_left, in_right).map(pair => Step.begin(pair))
+  var steps = pairs_of(in_left, in_right)
+    .filter(pair => @left[pair.left].formation != formation)
+    .map(pair => Step.begin(pair))
   if in_left.get(formation) is some(left) { steps.push(:widen(Pair { ..at, left })) }
   if in_right.get(formation) is some(right) { steps.push(:widen(Pair { ..at, right })) }
   steps.max_by(step => @score_of(at, step).rank())

@@ -26,6 +26,11 @@ test "a lens is taken into the match around it" {
   expect matched("a", "adada") == "0-0=0-4"
 }
 
+test "lenses in both logs are taken into one match, unless they have one name" {
+  expect matched("aba", "aca") == "0-2=0-2"
+  expect matched("abacada", "adaeafa") == "0-4=0-0 5-5=1-1 6-6=2-6"
+}
+
 test "of two matches that would cross, the flatter wins" {
   expect matched("da", " ad") == "1-1=0-0"
   expect matched(" ad", "da") == "0-0=1-1"
@@ -111,6 +116,7 @@ test "no other way to match two logs has more matches, or as many and flatter" (
   allowed = all_matchings(left, right).filter(matches => {
     takes_in_lenses(left, matches.map(m => m.left))
       and takes_in_lenses(right, matches.map(m => m.right))
+      and every i in 1..matches.size { matches[i - 1].formation != matches[i].formation }
   })
 
   found = match_beds(left, right)
