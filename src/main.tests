@@ -676,3 +676,97 @@ test "two beds with different names aren't drawn as one seam" with scenarios {
     """
   expect_schedule(text, all_very_poor("Sandstone"))
 }
+
+test "two poor metres don't mark down the long rows beside them" with scenarios {
+  text = """
+    borehole A 0 100
+    formation 0 40 Granite
+    run 0 40 80
+    borehole B 450 100
+    formation 0 40 Granite
+    run 0 40 10
+    borehole C 900 100
+    formation 0 40 Granite
+    run 0 40 80
+    fault F1 449 100 449 60
+    fault F2 451 100 451 60
+    tunnel 8 0 70 900 70
+    """
+  schedule = """
+    From | To | Length | Class | Lowest RQD | Formations | Faults
+    0 | 449 | 449 | Good | 80 | Granite | F1
+    449 | 451 | 2 | Very poor | 10 | Granite | F1; F2
+    451 | 900 | 449 | Good | 80 | Granite | F2
+
+    Class | Length
+    Very poor | 2
+    Poor | 0
+    Fair | 0
+    Good | 898
+    Excellent | 0
+    Unknown | 0
+    Open air | 0
+
+    """
+  expect_schedule(text, schedule, options: " --shortest 500")
+}
+
+test "one unknown metre takes in no more, and exactly half of a row is enough" with scenarios {
+  text = """
+    borehole A 0 100
+    formation 0 40 Granite
+    run 0 40 45
+    borehole B 110 100
+    formation 0 40 Granite
+    run 0 40 100
+    tunnel 4 -1 70 110 70
+    """
+  schedule = """
+    From | To | Length | Class | Lowest RQD | Formations | Faults
+    -1 | 0 | 1 | Unknown | - | - | -
+    0 | 10 | 10 | Poor | 45 | Granite | -
+    10 | 110 | 100 | Fair | 50 | Granite | -
+
+    Class | Length
+    Very poor | 0
+    Poor | 10
+    Fair | 100
+    Good | 0
+    Excellent | 0
+    Unknown | 1
+    Open air | 0
+
+    """
+  expect_schedule(text, schedule, options: " --shortest 100", stderr: runs_off)
+}
+
+test "ground that was marked down doesn't count toward a row's half" with scenarios {
+  text = """
+    borehole A 0 100
+    formation 0 40 Granite
+    run 0 40 85
+    borehole B 40 100
+    formation 0 40 Granite
+    run 0 40 65
+    borehole C 86 100
+    formation 0 40 Granite
+    run 0 40 88
+    tunnel 4 5 70 86 70
+    """
+  schedule = """
+    From | To | Length | Class | Lowest RQD | Formations | Faults
+    5 | 60 | 55 | Fair | 65 | Granite | -
+    60 | 86 | 26 | Good | 75 | Granite | -
+
+    Class | Length
+    Very poor | 0
+    Poor | 0
+    Fair | 55
+    Good | 26
+    Excellent | 0
+    Unknown | 0
+    Open air | 0
+
+    """
+  expect_schedule(text, schedule, options: " --shortest 30")
+}
