@@ -44,6 +44,13 @@ spec fn is_fairly_rated(row: Stretch, stretches: [Stretch]) -> Bool {
   }
 }
 
+// How much of the tunnel between two chainages has this rating.
+spec fn length_rated(stretches: [Stretch], rating: Rating, from: Int, to: Int) -> Int {
+  stretches.sum(stretch => {
+    if stretch.rating == rating { max(min(stretch.to, to) - max(stretch.from, from), 0) } else { 0 }
+  })
+}
+
 // A neighbor keeps its class, so folding could pass off poor or unknown ground as better rock. That
 // is judged on the finished rows, since a later fold may put right what an earlier one did.
 pub fn folded(stretches: [Stretch], shortest: Shortest) -> List<Stretch> {
@@ -54,6 +61,11 @@ pub fn folded(stretches: [Stretch], shortest: Shortest) -> List<Stretch> {
   claim schedule.sum_of_totals(result) == last - first
   claim every row in result {
     loses_nothing(row, stretches) and is_fairly_rated(row, stretches)
+  }
+
+  // At least half of each row had its rating already, so a little poor ground marks little down.
+  claim every row in result {
+    2 * length_rated(stretches, row.rating, row.from, row.to) >= row.to - row.from
   }
 
   var rows = folded_into(:of_any_class, stretches, shortest)
