@@ -57,13 +57,20 @@ fn correlate(faults: [Fault], left: Borehole, right: Borehole) -> Map<Block, Cor
 
   in_left = blocks.stretches(faults, left)
   in_right = blocks.stretches(faults, right)
-  Map.of(
-    Set.of(in_left.keys() + in_right.keys()).keys(),
-    block => (
-      block,
-      Correlation(Column(left, in_left.get(block)), Column(right, in_right.get(block))),
-    ),
-  )
+  var panel = Map<Block, Correlation>()
+  entered = Set.of(in_left.keys() + in_right.keys()).keys()
+  for at, block in entered {
+    invariant every done in entered[..at] { panel.has(done) }
+    invariant every done, found in panel {
+      is_column(faults, left, done, found.left)
+        and is_column(faults, right, done, found.right)
+        and (if are_one_rock(found.left, found.right) { found.follows_surface() })
+    }
+
+    panel[block] = Correlation(Column(left, in_left.get(block)), Column(right, in_right.get(block)))
+  }
+
+  panel
 }
 
 // Lines across the panel along which there may be a contact. One may run on past its own block.
