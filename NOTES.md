@@ -1,11 +1,7 @@
 # Notes
 
 ## Open questions about the spec
-- **May `--shortest` print poor or unknown ground as better rock?** Its ticket says that the
-  neighbor keeps its class, which would print 2 m of Very poor rock between two Good stretches as
-  Good. That breaks rule 11, and for unknown ground rule 5. The ticket names neither, so they're
-  kept, and such a stretch stays as a short row. The other safe answer is to fold it and give the
-  whole row the poorer class, but then one metre could mark down a kilometre.
+None.
 
 ## Rules that must always hold
 1. Every RQD from 0 to 100 is in exactly one class, and a higher RQD never gets a poorer class.
@@ -28,6 +24,7 @@
 13. Folding loses no formation or fault: each is still listed in the row that covers its place.
 14. Inside one formation, gaps and differently named beds are never joined from hole to hole. A
     gap there leaves the bedding as it would be with the gap filled in.
+15. At least half of every folded row had that row's class before folding, and none of it was poorer.
 
 ## Other rules
 - The ground surface runs straight from collar to collar. Nothing is drawn past the outer holes.
@@ -85,7 +82,4 @@
   section. Only open air lists none.
 - In the schedule, the words of a formation's name have one plain space between them.
 - If the schedule can't be printed, the command exits with 3, and the picture stays saved.
-- `--shortest` follows its four steps exactly, unless a row that they end with has a better class
-  than a stretch in it. Then the whole tunnel is folded afresh, and a stretch of a better class
-  doesn't count as a neighbor.
 - In folding, Unknown is poorer than every class, even past the outer holes or exactly on a fault.

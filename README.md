@@ -146,23 +146,28 @@ four cores.
 short if its length is less than that. Until there's none left to fold:
 
 1. The shortest of the short stretches that can be folded is taken.
-2. It's folded into the longer of its neighbors. A tie, here or above, goes to the lower chainage.
+2. It's folded into the longer of the neighbors that count. A tie, here or above, goes to the lower
+   chainage.
 3. The neighbor grows, and keeps its class. It has the lower of their lowest RQDs, and the
    formations and faults of both.
 4. If it's now next to a stretch with the same class, formations and faults, they become one.
 
-Open air is never folded, and isn't a neighbor. A short stretch with no neighbor stays as it is. The
-totals are those of the printed rows, and the picture and the warnings don't change. The rows above
-become:
+A neighbor counts only if both of these are true:
+- Its class is no better than the short stretch's. `Unknown` is poorer than every class.
+- At least half of the row that the two would make had the neighbor's class before any folding.
+  Exactly half is enough, and ground that was marked down earlier doesn't count toward it.
+
+Open air is never folded, and isn't a neighbor. A short stretch stays as it is while no neighbor
+counts, and may be folded later, once one does. The totals are those of the printed rows, and the
+picture and the warnings don't change. The rows above become:
 
     From  To  Length  Class      Lowest RQD  Formations  Faults
     5     37  32      Poor       48          Sandstone   -
     37    75  38      Very poor  21          Sandstone   F1
 
-**Folding never makes ground look better than it is, so some short rows may stay.** If those steps
-would end with a row that has a better class than a stretch in it, or a class over `Unknown` ground,
-the tunnel is folded afresh, and a stretch goes only into a neighbor that is no better. So 2 m of
-Very poor rock between two Good stretches keeps its row.
+Folding never prints poor or unknown ground as better rock, and never marks down more than half of a
+row. **So short rows may stay, and more of them stay at large values.** Two Good lengths of 449 m
+with 2 m of Very poor between them are still three rows at `--shortest 500`.
 
 NOTES.md has the finer rules.
 
@@ -212,8 +217,8 @@ Proved, for every site and point:
 - **Folding.** The rows still cover the tunnel, with no gap or overlap, and the totals still add up.
   Each stretch is wholly in one row, which lists all its formations and faults, and is open air just
   if the stretch is. No row has a better class than a point that counts in it, or any class if one
-  of those is hatched or a stretch in it is `Unknown`. **Nothing proved limits how far good rock is
-  marked down:** a long row can take the class of its poorest metre, or be all `Unknown`.
+  of those is hatched or a stretch in it is `Unknown`. At least half of each row had that row's class
+  before any folding, or was `Unknown` if the row is.
 - **Order.** The reader gives boreholes in order of chainage, and intervals and runs in order of
   depth with no overlaps. The types require that of any other code too, and check it at run time.
 - **Saving.** No picture is saved unless the reader accepted the site file. No schedule is printed

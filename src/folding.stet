@@ -11,9 +11,6 @@ const metre = 1000
 // A stretch is short if its length is less than this many metres.
 pub type Shortest = Int where 1 <= it <= 1000
 
-// Which of the rows beside a short one it may be folded into.
-type Neighbors = of_any_class | no_better
-
 spec fn is_unbroken(stretches: [Stretch]) -> Bool {
   not stretches.is_empty()
     and covers(stretches, stretches[0].from, stretches[stretches.size - 1].to)
@@ -46,13 +43,12 @@ spec fn is_fairly_rated(row: Stretch, stretches: [Stretch]) -> Bool {
 
 // How much of the tunnel between two chainages has this rating.
 spec fn length_rated(stretches: [Stretch], rating: Rating, from: Int, to: Int) -> Int {
+  opaque
   stretches.sum(stretch => {
     if stretch.rating == rating { max(min(stretch.to, to) - max(stretch.from, from), 0) } else { 0 }
   })
 }
 
-// A neighbor keeps its class, so folding could pass off poor or unknown ground as better rock. That
-// is judged on the finished rows, since a later fold may put right what an earlier one did.
 pub fn folded(stretches: [Stretch], shortest: Shortest) -> List<Stretch> {
   spec first = stretches[0].from
   spec last = stretches[stretches.size - 1].to
@@ -68,89 +64,16 @@ pub fn folded(stretches: [Stretch], shortest: Shortest) -> List<Stretch> {
     2 * length_rated(stretches, row.rating, row.from, row.to) >= row.to - row.from
   }
 
-  var rows = folded_into(:of_any_class, stretches, shortest)
-  if overrates(rows, stretches) { rows = folded_into(:no_better, stretches, shortest) }
-  proof schedule.totals_add_up(rows, first, last)
-  rows
-}
-
-// The harm to prevent: ground that is poorer than its row says, or that nothing is known of.
-pub proof fn no_row_is_better_than_its_ground(
-  section: Section,
-  tunnel: Tunnel,
-  shortest: Shortest,
-) {
-  claim every row in folded(schedule.stretches_of(section, tunnel), shortest) {
-    every slice in slicing.slices_of(tunnel) {
-      every point in slice.points() {
-        if row.from <= point.chainage < row.to
-            and row.rating is :rock(class)
-            and schedule.counts(section, point) {
-          section.ground_at(point) is :known(_, some(found)) and found.rqd >= class.lowest
-        }
-      }
-    }
-  }
-
-  spec stretches = schedule.stretches_of(section, tunnel)
-  spec rows = folded(stretches, shortest)
-  stretches_rise(rows)
-  prove every row in rows {
-    every slice in slicing.slices_of(tunnel) {
-      every point in slice.points() {
-        if row.from <= point.chainage < row.to {
-          any stretch in stretches { stretch.from <= point.chainage < stretch.to }
-        }
-      }
-    }
-  } by {
-    every_chainage_has_a_stretch(stretches)
-  }
-}
-
-fn overrates(rows: [Stretch], stretches: [Stretch]) -> Bool {
-  proved require is_unbroken(rows) and is_unbroken(stretches)
-  proved require every row in rows { loses_nothing(row, stretches) }
-  claim result or every row in rows { is_fairly_rated(row, stretches) }
-
-  proof stretches_rise(rows)
-  stretches.any(stretch => {
-    row = rows[rows.partition_point(row => row.to <= stretch.from)]
-    is_better(row.rating, stretch.rating)
-  })
-}
-
-// Any class is better than unknown ground.
-table is_better(one: Rating, other: Rating) -> Bool {
-  :rock(a) | :rock(b) => Int(a) > Int(b)
-  :rock(_) | :unknown => true
-  _        | _        => false
-}
-
-fn can_fold(short: Rating, into: Rating, neighbors: Neighbors) -> Bool {
-  if short is :open_air or into is :open_air { return false }
-  neighbors is :of_any_class or not is_better(into, short)
-}
-
-fn folded_into(neighbors: Neighbors, stretches: [Stretch], shortest: Shortest) -> List<Stretch> {
-  proved require is_unbroken(stretches)
-  claim covers(result, stretches[0].from, stretches[stretches.size - 1].to)
-  claim every row in result { loses_nothing(row, stretches) }
-  claim if neighbors is :no_better {
-    every row in result { is_fairly_rated(row, stretches) }
-  }
-
   var rows = Rows(stretches)
   var queue = Heap.of(stretches.map(turn_of), (a, b) => a < b)
   while queue.pop((a, b) => a < b) is some((length, from)) and length < shortest * metre {
     invariant rows.unfolded == stretches
-    invariant if neighbors is :no_better { rows.are_fairly_rated() }
 
     // A row that has grown or been folded since it was queued has lost this turn.
     short = rows.starting_at(from) else continue
     if short.length() != length { continue }
 
-    choices = rows.beside(short).filter(row => can_fold(short.rating, row.rating, neighbors))
+    choices = rows.beside(short).filter(row => rows.can_fold(short, into: row))
     neighbor = choices.min_by(row => (-row.length(), row.from)) else continue
     var grown = rows.join(neighbor, short)
     if rows.ending_at(grown.from) is some(before) and before.is_like(grown) {
@@ -165,21 +88,90 @@ fn folded_into(neighbors: Neighbors, stretches: [Stretch], shortest: Shortest) -
     for row in [grown] + rows.beside(grown) { queue.push(turn_of(row), (a, b) => a < b) }
   }
 
-  rows.in_order(stretches[0].from)
+  printed = rows.in_order(stretches[0].from)
+  prove every row in printed {
+    is_half_or_more(rows.own_length_by_start.get(row.from), row, stretches)
+  }
+
+  proof schedule.totals_add_up(printed, first, last)
+  printed
+}
+
+// The harm to prevent: ground that is poorer than its row says, or that nothing is known of.
+pub proof fn no_row_is_better_than_its_ground(
+  section: Section,
+  tunnel: Tunnel,
+  shortest: Shortest,
+) {
+  claim if schedule.stretches_of(section, tunnel) returns stretches
+      and folded(stretches, shortest) returns rows {
+    every row in rows {
+      every slice in slicing.slices_of(tunnel) {
+        every point in slice.points() {
+          if row.from <= point.chainage < row.to
+              and row.rating is :rock(class)
+              and schedule.counts(section, point) {
+            section.ground_at(point) is :known(_, some(found)) and found.rqd >= class.lowest
+          }
+        }
+      }
+    }
+  }
+
+  if schedule.stretches_of(section, tunnel) returns stretches
+      and folded(stretches, shortest) returns rows {
+    prove every row in rows {
+      every slice in slicing.slices_of(tunnel) {
+        every point in slice.points() {
+          if row.from <= point.chainage < row.to
+              and row.rating is :rock(class)
+              and schedule.counts(section, point) {
+            section.ground_at(point) is :known(_, some(found)) and found.rqd >= class.lowest
+          }
+        }
+      }
+    } by {
+      stretches_rise(rows)
+      if row.from <= point.chainage < row.to {
+        prove overlap(row, stretches[position_at(stretches, point.chainage)])
+      }
+    }
+  }
+}
+
+// Any class is better than unknown ground.
+table is_better(one: Rating, other: Rating) -> Bool {
+  :rock(a) | :rock(b) => Int(a) > Int(b)
+  :rock(_) | :unknown => true
+  _        | _        => false
 }
 
 // The shortest goes first, and then the one at the lower chainage.
 fn turn_of(row: Stretch) -> (Int, Int) { (row.length(), row.from) }
 
 // The rows so far. They're kept by their ends, since a list would have to shift at every fold.
+// A row's own length is how much of it had its class before any folding.
 type Rows {
   by_start: Map<Chainage, Stretch>,
   start_by_end: Map<Chainage, Chainage>,
+  own_length_by_start: Map<Chainage, Int>,
   unfolded: ProofOnly<List<Stretch>>,
 }
   claim is_unbroken(@unfolded)
   claim are_linked(@by_start, @start_by_end, @unfolded[0].from, @unfolded[@unfolded.size - 1].to)
-  claim every _, row in @by_start { loses_nothing(row, @unfolded) }
+  claim every _, row in @by_start {
+    loses_nothing(row, @unfolded) and is_fairly_rated(row, @unfolded)
+  }
+  claim every from, row in @by_start {
+    is_half_or_more(@own_length_by_start.get(from), row, @unfolded)
+  }
+
+// The length is at least half of the row, and that much of the row had its rating.
+spec fn is_half_or_more(own_length: Int?, row: Stretch, stretches: [Stretch]) -> Bool {
+  own_length is some(own)
+    and row.to - row.from <= 2 * own
+    and own <= length_rated(stretches, row.rating, row.from, row.to)
+}
 
 // The two maps agree, and each row leads to the next, from one chainage to the other.
 spec fn are_linked(
@@ -200,16 +192,13 @@ spec fn are_linked(
 
 spec fn Rows.has(self, row: Stretch) -> Bool { @by_start.get(row.from) == row }
 
-spec fn Rows.are_fairly_rated(self) -> Bool {
-  every _, row in @by_start { is_fairly_rated(row, @unfolded) }
-}
-
 fn Rows.new(stretches: [Stretch]) -> Rows {
   spec first = stretches[0].from
   proved require is_unbroken(stretches)
-  claim result.unfolded == stretches and result.are_fairly_rated()
+  claim result.unfolded == stretches
 
   var by_start = Map<Chainage, Stretch>(), start_by_end = Map<Chainage, Chainage>()
+  var own_length_by_start = Map<Chainage, Int>()
   for at, stretch in stretches {
     invariant are_linked(
       by_start,
@@ -218,13 +207,16 @@ fn Rows.new(stretches: [Stretch]) -> Rows {
       if at == 0 { first } else { stretches[at - 1].to },
     )
     invariant every _, row in by_start { stretches.has(row) }
+    invariant every from, row in by_start { own_length_by_start.get(from) == row.length() }
 
     by_start[stretch.from] = stretch
     start_by_end[stretch.to] = stretch.from
+    own_length_by_start[stretch.from] = stretch.length()
   }
 
   proof stretches_rise(stretches)
-  Rows { by_start, start_by_end, unfolded: proof_only(stretches) }
+  proof each_stretch_has_its_rating(stretches)
+  Rows { by_start, start_by_end, own_length_by_start, unfolded: proof_only(stretches) }
 }
 
 fn Rows.starting_at(self, chainage: Int) -> Stretch? { @by_start.get(chainage) }
@@ -238,15 +230,30 @@ fn Rows.beside(self, row: Stretch) -> List<Stretch> {
   found
 }
 
+// A neighbor counts only if it's no better, and at least half of the two had its class at first.
+fn Rows.can_fold(self, short: Stretch, into: Stretch) -> Bool {
+  short.rating is not :open_air
+    and into.rating is not :open_air
+    and not is_better(into.rating, short.rating)
+    and 2 * @own_length_if_joined(into, short) >= into.length() + short.length()
+}
+
+// A row has no ground that was poorer than its class, so a better row has none of the keeper's.
+fn Rows.own_length_if_joined(self, keeper: Stretch, other: Stretch) -> Int {
+  @own_length(keeper) + if other.rating == keeper.rating { @own_length(other) } else { 0 }
+}
+
+fn Rows.own_length(self, row: Stretch) -> Int {
+  @own_length_by_start.get(row.from) else panic("every row has one")
+}
+
 // Makes one row of two that meet, with the class of `keeper`, and returns it.
 fn Rows.join(edit self, keeper: Stretch, other: Stretch) -> Stretch {
   proved require @has(keeper) and @has(other)
   proved require keeper.to == other.from or other.to == keeper.from
-  proved require keeper.rating is not :open_air and other.rating is not :open_air
+  proved require keeper.rating is not :open_air
+  proved require keeper.rating == other.rating or @can_fold(other, into: keeper)
   claim @has(result) and result.rating == keeper.rating and @unfolded == old @unfolded
-  claim if (old self).are_fairly_rated() and not is_better(keeper.rating, other.rating) {
-    @are_fairly_rated()
-  }
 
   row = Stretch {
     from: min(keeper.from, other.from),
@@ -259,17 +266,21 @@ fn Rows.join(edit self, keeper: Stretch, other: Stretch) -> Stretch {
 
   prove loses_nothing(keeper, @unfolded) and loses_nothing(other, @unfolded)
   prove loses_nothing(row, @unfolded)
-  prove if @are_fairly_rated() and not is_better(keeper.rating, other.rating) {
-    is_fairly_rated(keeper, @unfolded)
-      and is_fairly_rated(other, @unfolded)
-      and is_fairly_rated(row, @unfolded)
-  }
+  prove is_fairly_rated(keeper, @unfolded) and is_fairly_rated(other, @unfolded)
+  prove is_fairly_rated(row, @unfolded)
 
+  own_length = @own_length_if_joined(keeper, other)
   cut = max(keeper.from, other.from)
+  proof lengths_rated_add_up(@unfolded, row.rating, row.from, cut, row.to)
+  prove is_half_or_more(@own_length_by_start.get(keeper.from), keeper, @unfolded)
+  prove is_half_or_more(@own_length_by_start.get(other.from), other, @unfolded)
+  prove is_half_or_more(own_length, row, @unfolded)
   @by_start.swap_remove(cut)
   @start_by_end.swap_remove(cut)
+  @own_length_by_start.swap_remove(cut)
   @by_start[row.from] = row
   @start_by_end[row.to] = row.from
+  @own_length_by_start[row.from] = own_length
   row
 }
 

@@ -87,15 +87,30 @@ test "it goes into the shorter neighbor if the longer one is better" {
 
 test "the others are still folded, even into a row that had to stay" {
   expect_folded("50 good, 1 poor, 50 good, 1 good f0", "50 good, 1 poor, 51 good f0")
-  expect_folded("1 unknown, 3 fair, 50 good", "4 unknown, 50 good")
+  expect_folded("3 unknown, 1 fair, 50 good", "4 unknown, 50 good")
 }
 
 test "a row that had to stay is folded once it has a neighbor that is no better" {
   expect_folded("50 good, 1 fair, 3 good, 20 poor", "50 good, 24 poor")
 }
 
-test "a fold into better rock stands if the finished row is no better than any of it" {
-  expect_folded("50 very_poor, 4 good, 1 poor, 3 good, 40 fair", "58 very_poor, 40 fair")
+test "nothing is folded into better rock, even if a later fold would put that right" {
+  expect_folded("50 very_poor, 4 good, 1 poor, 3 good, 40 fair", "55 very_poor, 43 fair")
+}
+
+test "a neighbor counts only if at least half of the two had its class" {
+  expect_folded("3 unknown, 3 fair, 50 good", "6 unknown, 50 good")
+  expect_folded("2.999 unknown, 3 fair, 50 good", "2.999 unknown, 3 fair, 50 good")
+  expect_folded("1 unknown, 3 fair, 50 good", "1 unknown, 3 fair, 50 good")
+}
+
+test "ground that was marked down doesn't count, but the short row's own does if it has the class" {
+  expect_folded("5 good, 6 poor, 7 good, 1 air", "11 poor, 7 good, 1 air")
+  expect_folded("4 good, 4 poor, 5 poor f0", "13 poor f0")
+}
+
+test "a row that had to stay is folded once its neighbor has enough ground of its class" {
+  expect_folded("4 good, 2 poor, 2 good f0, 3 poor f1, 6 poor f0", "17 poor f0 f1")
 }
 
 // The rest compares `folded` with a slow, plain model of the ticket's steps. There a row is the
@@ -129,7 +144,14 @@ fn with_alike_joined(rows: [ModelRow]) -> List<ModelRow> {
     .map(alike => ModelRow { rating: alike[0].rating, parts: alike.flat_map(row => row.parts) })
 }
 
-fn model(stretches: [Stretch], metres: Int, is_careful: Bool) -> List<ModelRow> {
+// The neighbor is no better, and at least half of the two had its class before any folding.
+fn ModelRow.counts_for(self, short: ModelRow) -> Bool {
+  had_class = (@parts + short.parts).filter(part => part.rating == @rating)
+  grade(@rating) <= grade(short.rating)
+    and 2 * had_class.sum(part => part.to - part.from) >= @length() + short.length()
+}
+
+fn model(stretches: [Stretch], metres: Int) -> List<ModelRow> {
   var rows = stretches.map(stretch => ModelRow { rating: stretch.rating, parts: [stretch] })
   loop {
     var moves = List<(Int, Int)>()
@@ -137,7 +159,7 @@ fn model(stretches: [Stretch], metres: Int, is_careful: Bool) -> List<ModelRow> 
       for to in [at - 1, at + 1] {
         other = rows.get(to) else continue
         if row.length() >= metres * 1000 or [row.rating, other.rating].has(:open_air) { continue }
-        if not is_careful or grade(other.rating) <= grade(row.rating) { moves.push((at, to)) }
+        if other.counts_for(row) { moves.push((at, to)) }
       }
     }
 
@@ -164,21 +186,16 @@ fn made_up(seed: u64) -> List<Stretch> {
   with_alike_joined(slices).map(row => row.printed())
 }
 
-test "made-up schedules are folded as the model folds them, with and without a clash" {
-  var clashes = 0, folds_as_asked = 0
+test "made-up schedules are folded as the model folds them" {
+  var marked_down = 0, left_short = 0
   for seed in 0..10_000 {
     stretches = made_up(u64(seed))
     metres = 1 + seed % 10
-    var rows = model(stretches, metres, is_careful: false)
-    if rows.any(row => row.parts.any(part => grade(part.rating) < grade(row.rating))) {
-      rows = model(stretches, metres, is_careful: true)
-      clashes += 1
-    } else if rows.size < stretches.size {
-      folds_as_asked += 1
-    }
-
+    rows = model(stretches, metres)
     expect (seed, folded(stretches, metres)) == (seed, rows.map(row => row.printed()))
+    marked_down += rows.count(row => row.parts.any(part => part.rating != row.rating))
+    left_short += rows.count(row => row.rating is not :open_air and row.length() < metres * 1000)
   }
 
-  expect clashes > 1000 and folds_as_asked > 1000
+  expect marked_down > 1000 and left_short > 1000
 }

@@ -1,4 +1,4 @@
-// Why folding loses nothing.
+// Why folding loses nothing, and marks down at most half of a row.
 part of folding
 
 proof fn stretches_rise(stretches: [Stretch]) {
@@ -8,13 +8,29 @@ proof fn stretches_rise(stretches: [Stretch]) {
   }
 }
 
-proof fn every_chainage_has_a_stretch(stretches: [Stretch]) {
+spec fn position_at(stretches: [Stretch], chainage: Int) -> Int {
   require is_unbroken(stretches)
-  claim every chainage in stretches[0].from..stretches[stretches.size - 1].to {
-    any stretch in stretches { stretch.from <= chainage < stretch.to }
-  }
+  require stretches[0].from <= chainage < stretches[stretches.size - 1].to
+  claim 0 <= result < stretches.size and stretches[result].from <= chainage < stretches[result].to
 
-  if stretches.size > 1 {
-    every_chainage_has_a_stretch(stretches[..stretches.size - 1])
+  last = stretches.size - 1
+  if stretches[last].from <= chainage { last } else { position_at(stretches[..last], chainage) }
+}
+
+proof fn each_stretch_has_its_rating(stretches: [Stretch]) {
+  claim every stretch in stretches {
+    length_rated(stretches, stretch.rating, stretch.from, stretch.to) >= stretch.to - stretch.from
+  }
+}
+
+proof fn lengths_rated_add_up(stretches: [Stretch], rating: Rating, from: Int, cut: Int, to: Int) {
+  require from <= cut <= to
+
+  spec before = length_rated(stretches, rating, from, cut)
+  spec after = length_rated(stretches, rating, cut, to)
+  claim before >= 0 and after >= 0 and length_rated(stretches, rating, from, to) == before + after
+
+  if not stretches.is_empty() {
+    lengths_rated_add_up(stretches[..stretches.size - 1], rating, from, cut, to)
   }
 }
