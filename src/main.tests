@@ -770,3 +770,38 @@ test "ground that was marked down doesn't count toward a row's half" with scenar
     """
   expect_schedule(text, schedule, options: " --shortest 30")
 }
+
+test "a pasted comment and Turkish capitals don't split a formation" with scenarios {
+  text = """
+    borehole A 0 100
+    formation 0 18 Granite
+    formation 18 30 Kiltaşı
+    run 0 18 10
+    run 18 30 10
+    borehole B 100 100
+    formation 0 18 Granite\u{a0}# fresh
+    formation 18 30 KİLTAŞI
+    run 0 18 95
+    run 18 30 95
+    tunnel 4 0 80 100 80
+    """
+  schedule = """
+    From | To | Length | Class | Lowest RQD | Formations | Faults
+    0 | 18 | 18 | Very poor | 10 | Granite; Kiltaşı | -
+    18 | 47 | 29 | Poor | 25 | Granite; Kiltaşı | -
+    47 | 76 | 29 | Fair | 50 | Granite; Kiltaşı | -
+    76 | 94 | 18 | Good | 75 | Granite; Kiltaşı | -
+    94 | 100 | 6 | Excellent | 90 | Granite; Kiltaşı | -
+
+    Class | Length
+    Very poor | 18
+    Poor | 29
+    Fair | 29
+    Good | 18
+    Excellent | 6
+    Unknown | 0
+    Open air | 0
+
+    """
+  expect_schedule(text, schedule)
+}
