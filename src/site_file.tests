@@ -245,3 +245,54 @@ test "names that differ only in their spaces are one formation" {
   logs = two_holes + "formation 20 30 Red sandstone\nformation 30 40 Red{space}sandstone{space}"
   expect parse(logs).formation_names == ["Shale", "Red sandstone"]
 }
+
+fn outcome_of(text: Str) -> (Site?, InvalidSite?) {
+  parsed = parse(text) catch e { return (none, e) }
+  (parsed, none)
+}
+
+test "before or after a #, every kind of space does what a plain one does" {
+  line = each(
+    "",
+    "title North portal",
+    "borehole C 9 9",
+    "formation 20 30",
+    "formation 20 30 Shale",
+    "formation 20 30 Seam#2",
+    "run 7 8 50",
+    "fault F 0 0 1 1",
+    "tunnel 8 0 70 9 70",
+  )
+
+  // Each _ is a space.
+  ending =
+    each("_#", "_# fresh", " #_fresh", "#_2", "_##_box_#4", "_ _#_ _fresh", "_#2", "_#2_#_fresh")
+  logs = two_holes + line + ending + "\nformation 30 40 Tuff"
+  for code in 0..=0x3000 {
+    space = Char.of(u32(code)) else panic("it's below the surrogates")
+    if not space.is_space() or space == '\n' { continue }
+    expect outcome_of(logs.replace("_", "{space}")) == outcome_of(logs.replace("_", " "))
+  }
+}
+
+// Each row is one letter, in each way that it can be typed.
+const alphabet: List<List<Text>> = [
+  ["i", "ı", "I", "İ", "I\u{307}", "i\u{307}"],
+  ["í", "Í", "i\u{301}", "ı\u{301}"],
+  ["î", "Î", "I\u{302}"],
+  ["s", "S"],
+  ["ş", "Ş", "s\u{327}"],
+  ["z", "Z"],
+  ["ż", "Ż", "z\u{307}"],
+  ["σ", "ς", "Σ"],
+]
+
+test "two names are one formation just if they have the same letters and accents" {
+  (first, second) = (each(0..alphabet.size), each(0..alphabet.size))
+  for one in alphabet[first] {
+    for other in alphabet[second] {
+      logs = "formation 20 30 {one}lt{one} {one}\nformation 30 40 {other}LT{other} {other}"
+      expect parse(two_holes + logs).formation_names.size == if first == second { 2 } else { 3 }
+    }
+  }
+}
