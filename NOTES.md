@@ -52,6 +52,8 @@ None.
 - A run that only touches a fault with one end is valid on its own side.
 - Formation names that differ only in case, or in the kind or number of spaces between their words,
   are one formation. Two intervals of one formation that touch are one interval.
+- A space is anything that Unicode calls white space, which a zero-width one isn't. Away from a #
+  and outside a formation's name, only ASCII spaces divide words, since another may be in a number.
 - Lines may come in any order, except that formations and runs belong to the borehole above them. A
   word that begins with # starts a comment. A borehole's or a fault's name is one word.
 - After a title or a formation's name, a comment's # needs a space after it. `Seam #2` is refused,

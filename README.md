@@ -37,7 +37,11 @@ the tunnel's outline. A larger `--width` makes room.
 Lengths are in metres, to at most three decimals. Boreholes are vertical, and there have to be at
 least two. If you have no elevations, give every collar 0, and a fault's depths as negative
 elevations. Where a borehole met a fault, make that one of the fault's two points. Put a space after
-a comment's #, and don't begin a word of a name with one.
+a comment's #, and don't begin a word of a name with one. Before or after a #, any kind of space,
+such as a no-break one, does what a plain one does.
+
+Case makes no difference to a formation's name, and i, ı, I and İ are one letter, so `Kiltaşı` and
+`KİLTAŞI` are one rock. Other accents make a different name.
 
 | Class | Very poor | Poor | Fair | Good | Excellent |
 |-|-|-|-|-|-|

@@ -36,7 +36,8 @@ pub fn parse(text: Str) -> Site {
 }
 
 fn Draft.add_line(edit self, line: Str) {
-  words = words_before_comment(line)
+  plain = with_plain_spaces_around_hashes(line)
+  words = words_before_comment(plain)
   if words.is_empty() { return }
 
   match words[0] {
@@ -49,6 +50,21 @@ fn Draft.add_line(edit self, line: Str) {
     else =>
       refuse("expected title, borehole, formation, run, fault or tunnel, but found {words[0]}")
   }
+}
+
+// Other kinds of space are left alone elsewhere, since a no-break one may be inside a number.
+fn with_plain_spaces_around_hashes(line: Str) -> Text {
+  var plain = "", rest = line
+  while rest.cut('#') is (before, some(after)) {
+    (text, space_before) = unicode.split_suffix_where(before, c => c.is_space())
+    (space_after, more) = unicode.split_prefix_where(after, c => c.is_space())
+    plain.add(text)
+    plain.add(if space_before.is_empty() { "#" } else { " #" })
+    if not space_after.is_empty() { plain.add(" ") }
+    rest = more
+  }
+
+  plain + rest
 }
 
 fn words_before_comment(line: Str) -> List<Str> {
@@ -144,9 +160,14 @@ fn Draft.set_tunnel(edit self, words: [Str]) {
   @tunnel = Tunnel { height, floor }
 }
 
-// The drawing is lettered in capitals, so names that differ only in case are one formation.
+// The drawing is lettered in capitals, so names that differ only in case are one formation. Turkish
+// pairs i with İ and ı with I, so those four are one letter. Unicode gives İ as i and another dot.
+fn formation_key(name: Str) -> Text {
+  unicode.nfd(unicode.name_key(name)).replace("ı", "i").replace("i\u{307}", "i")
+}
+
 fn Draft.formation_named(edit self, name: Str) -> Formation {
-  key = unicode.name_key(name)
+  key = formation_key(name)
   if @formations_by_key.get(key) is some(known) { return known }
 
   formation = Formation(@formation_names.size)
