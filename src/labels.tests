@@ -37,3 +37,25 @@ test "close boreholes and a thin bed still get their names" {
   expect names_on(two_beds.replace("0 20 Tuff", "0 1 Peat\nformation 1 20 Tuff") + close)
     == ["A", "B", "Basalt", "C", "Peat", "Tuff"]
 }
+
+fn labels_on(logs: Str) -> List<Label> {
+  logged = site_file.parse(logs)
+  lay_out(Section(logged), Sheet(logged, 1600, 1000))
+}
+
+test "two close faults have their names in the order of their lines" {
+  upper = "fault Upper 0 70 400 75\n"
+  lower = "fault Lower 0 68.5 400 73.5\n"
+  holes = """
+    borehole A 0 100
+    formation 0 60 Granite
+    run 0 20 80
+    run 40 60 30
+    borehole B 400 100
+    formation 0 60 Granite
+    """
+  from_the_top = labels_on(each(upper + lower, lower + upper) + holes)
+    .filter(label => label.color == Line.fault.color)
+    .sorted_by(label => label.at.y)
+  expect from_the_top.map(label => label.text) == ["Upper", "Lower"]
+}
