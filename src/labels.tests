@@ -1,3 +1,5 @@
+import random
+import ./site { metres_text }
 import ./site_file
 
 const two_beds = """
@@ -58,4 +60,49 @@ test "two close faults have their names in the order of their lines" {
     .filter(label => label.color == Line.fault.color)
     .sorted_by(label => label.at.y)
   expect from_the_top.map(label => label.text) == ["Upper", "Lower"]
+}
+
+// Up to eight close faults that don't cross, named from the top down and listed in any order. They
+// leave by a side, and may come out on a hillside, which puts their names at different chainages.
+fn close_faults(seed: u64) -> (Text, List<Text>) {
+  var rng = random.new(seed)
+  side = [-1, 1][rng.below(2)]
+  drop = rng.between(0, 60)
+  var near = rng.between(85_000, 115_000), far = near - 1000 * (drop + rng.between(-5, 30))
+  var names = List<Text>(), lines = List<Text>()
+  for at in 0..rng.between(2, 8) {
+    name = "F{at}" + "x".repeat(rng.below(9))
+    points = ["0 {metres_text(near)}", "{400 * side} {metres_text(far)}"]
+    first = rng.below(2)
+    names.push(name)
+    lines.push("fault {name} {points[first]} {points[1 - first]}\n")
+    near -= rng.between(10, 4000)
+    far -= rng.between(10, 4000)
+  }
+
+  rng.shuffle(edit lines)
+  for (chainage, collar) in [(-20, 200), (0, 100), (400, 100 - drop)] {
+    lines.push("borehole H{chainage} {chainage * side} {collar}\nformation 0 120 Tuff\n")
+  }
+
+  (lines.join(""), names)
+}
+
+test "of two faults' names that are one over the other, the upper is the upper line's" {
+  set_time_limit(120s)
+  var stacked = 0
+  for seed in 0..200 {
+    (logs, names) = close_faults(u64(seed))
+    placed = labels_on(logs)
+    boxes = names.filter_map(name => placed.first_where(label => label.text == name)?.box())
+    for at, lower in boxes {
+      for upper in boxes[..at] {
+        if upper.right <= lower.left or lower.right <= upper.left { continue }
+        expect (seed, upper.bottom <= lower.top) == (seed, true)
+        stacked += 1
+      }
+    }
+  }
+
+  expect stacked > 1000
 }
