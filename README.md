@@ -17,6 +17,12 @@ read, and 3 if the picture couldn't be saved or the schedule couldn't be printed
 Names are drawn on top of everything else, so on a crowded section a name can hide a run, or part of
 the tunnel's outline. A larger `--width` makes room.
 
+A fault that reaches the bottom of the section is named under the end of its line. Any other is named
+along its line, and such names are stacked in the order of their lines, whatever the file's order.
+Two faults that cross at their names have no order. **A stack stops at the top of the frame,** and
+any names that don't fit are printed over each other there. At the default size, about 18 fit over
+a line that is halfway down, and 3 over one at the very top. A taller picture can make room.
+
 ## The site file
 
     title North portal
@@ -253,6 +259,8 @@ Only tested:
   all the way in the 8 layered sites, and are checked along 40 lines across every picture. In
   those and in 12 crowded sites, each run has to show in its column, unless a poorer one is on top.
   What is under a name isn't checked, and the shapes of the letters are taken as given.
+- The order of faults' names. In 200 made-up sites with up to eight close faults, stacked names have
+  to be clear of each other, and in the order of their lines.
 - A stretch's lowest RQD, formations and faults, which slices are joined, and the schedule's text.
   The schedules of 1,000 small made-up sites are compared with those of a slow, plain model.
 - Which stretches are folded and into which neighbor, a folded row's exact class and lowest RQD, and

@@ -80,7 +80,11 @@ fn Rectangle.contains(self, at: Vec2) -> Bool {
 }
 
 pub fn Rectangle.overlaps(self, other: Rectangle) -> Bool {
-  @left < other.right and other.left < @right and @top < other.bottom and other.top < @bottom
+  @overlaps_in_x(other) and @top < other.bottom and other.top < @bottom
+}
+
+pub fn Rectangle.overlaps_in_x(self, other: Rectangle) -> Bool {
+  @left < other.right and other.left < @right
 }
 
 fn distance_to_segment(at: Vec2, from: Vec2, to: Vec2) -> F32 {

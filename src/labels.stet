@@ -11,6 +11,11 @@ import ./site { Formation }
 
 data Label { text: Text, at: Vec2, height: F32, color: Rgb }
 
+// A fault's name over the middle of a piece of its line, before any stacking.
+data Caption { label: Label, box: Rectangle, from: Vec2, to: Vec2 }
+
+const line_spacing: F32 = 1.6  // This is in heights of a capital.
+
 // A place where a formation's name could go. It fits if the whole name is over that formation, in
 // one block, and clear of the boreholes. `room` is in pixels.
 data Spot { label: Label, formation: Formation, block: Block, fits: Bool, room: F32 }
@@ -31,11 +36,29 @@ fn lay_out(section: Section, sheet: Sheet) -> List<Label> {
     placed.push(nudged(Label { text: hole.name, at, height: 13 * unit, color: ink }, placed))
   }
 
+  // A fault's name goes under the plot. If the fault leaves by a side, which is always a borehole,
+  // the name goes along its lowest piece instead.
+  var captions = List<Caption>()
   for fault in site.faults {
-    at = fault_name_position(linework.visible_pieces(site, sheet, fault), sheet) else continue
+    pieces = linework.visible_pieces(site, sheet, fault)
+    (from, to) = pieces.max_by(((a, b)) => max(a.y, b.y)) else continue
+    end = if from.y > to.y { from } else { to }
+    is_under_plot = end.y > sheet.plot.bottom - 1
+    at = if is_under_plot {
+      end + vec2(0, 19 * unit)
+    } else {
+      from.mix(to, 0.5) - vec2(0, 16 * unit)
+    }
+
     label = Label { text: fault.name, at, height: 13 * unit, color: Line.fault.color }
-    placed.push(nudged(label, placed))
+    if is_under_plot {
+      placed.push(nudged(label, placed))
+    } else {
+      captions.push(Caption { label, box: label.box(), from, to })
+    }
   }
+
+  placed.append(stacked(captions, placed, sheet))
 
   // Each formation is named once in each block where that fits, or else once wherever it can be.
   var named = List<(Formation, Block)>()
@@ -52,16 +75,48 @@ fn lay_out(section: Section, sheet: Sheet) -> List<Label> {
   placed
 }
 
-// A fault's name goes under the plot. If the fault leaves by a side, which is always a borehole,
-// the name goes along its lowest piece instead.
-fn fault_name_position(pieces: [(Vec2, Vec2)], sheet: Sheet) -> Vec2? {
-  (from, to) = try pieces.max_by(((a, b)) => max(a.y, b.y))
-  end = if from.y > to.y { from } else { to }
-  if end.y > sheet.plot.bottom - 1 {
-    end + vec2(0, 19 * sheet.unit)
-  } else {
-    from.mix(to, 0.5) - vec2(0, 16 * sheet.unit)
+// Each name is raised over those of the lines under its own, as far as the frame allows.
+fn stacked(captions: [Caption], others: [Label], sheet: Sheet) -> List<Label> {
+  var stack = List<Label>()
+  for caption in from_the_bottom(captions) {
+    label = caption.label
+    var y = label.at.y
+    for lower in stack {
+      if lower.box().overlaps_in_x(caption.box) {
+        y = min(y, lower.at.y - line_spacing * label.height)
+      }
+    }
+
+    at = vec2(label.at.x, max(y, sheet.frame.top + label.height))
+    stack.push(nudged(Label { ..label, at }, others))
   }
+
+  stack
+}
+
+// Sorting by height isn't enough, since a hillside can cut off the high end of the upper line.
+// Height decides where the lines don't, as when they cross.
+fn from_the_bottom(captions: [Caption]) -> List<Caption> {
+  var waiting = captions.sorted_by(caption => -caption.label.at.y), ordered = List<Caption>()
+  while not waiting.is_empty() {
+    next = waiting.find_where(caption => not waiting.any(other => caption.goes_over(other)))
+    ordered.push(waiting.remove(next else 0))
+  }
+
+  ordered
+}
+
+// The two names would be one over the other, and this one's line is the upper at both of them.
+fn Caption.goes_over(self, other: Caption) -> Bool {
+  @box.overlaps_in_x(other.box) and @side_of(other.middle()) > 0 and other.side_of(@middle()) < 0
+}
+
+fn Caption.middle(self) -> Vec2 { @from.mix(@to, 0.5) }
+
+// This is positive for a position under the line, and negative for one over it.
+fn Caption.side_of(self, at: Vec2) -> F32 {
+  along = @to - @from
+  (along.x * (at.y - @from.y) - along.y * (at.x - @from.x)) * along.x
 }
 
 fn Label.box(self) -> Rectangle {
@@ -82,7 +137,7 @@ fn Label.is_clear_of(self, others: [Label]) -> Bool {
 // Moves a label up by a line or two, if that gets it clear of the others.
 fn nudged(label: Label, others: [Label]) -> Label {
   for lines in 0..3 {
-    moved = Label { ..label, at: label.at - vec2(0, F32(lines) * 1.6 * label.height) }
+    moved = Label { ..label, at: label.at - vec2(0, F32(lines) * line_spacing * label.height) }
     if moved.is_clear_of(others) { return moved }
   }
 

@@ -106,3 +106,18 @@ test "of two faults' names that are one over the other, the upper is the upper l
 
   expect stacked > 1000
 }
+
+test "a stack stops inside the frame, and only the names that don't fit there overlap" {
+  faults = List.filled_by(40, at => "fault F{at} 0 70.{at.zero_pad(2)} 1 70.{at.zero_pad(2)}\n")
+  names = labels_on(two_beds + faults.reversed().join(""))
+    .filter(label => label.color == Line.fault.color)
+  expect names.map(label => label.text) == List.filled_by(40, at => "F{at}")
+  expect names.all(label => label.box().top > 80)
+  expect names.count(label => label.is_clear_of(names.filter(other => other.text != label.text)))
+    == 17
+}
+
+test "faults that cross under their names still have them apart" {
+  faults = "fault F 0 70 100 72\nfault G 0 72 100 70\nfault H 0 71 100 71"
+  expect names_on(two_beds + faults).filter(name => name.size == 1) == ["A", "B", "F", "G", "H"]
+}
