@@ -24,7 +24,8 @@ None.
 13. Folding loses no formation or fault: each is still listed in the row that covers its place.
 14. Inside one formation, gaps and differently named beds are never joined from hole to hole. A
     gap there leaves the bedding as it would be with the gap filled in.
-15. At least half of every folded row had that row's class before folding, and none of it was poorer.
+15. At least half of every folded row had that row's class before folding, and none of it was
+    poorer.
 
 ## Other rules
 - The ground surface runs straight from collar to collar. Nothing is drawn past the outer holes.
@@ -39,6 +40,8 @@ None.
   as one bed until another bed is matched, however many lenses or gaps break it up.
 - A bed that only one hole met pinches out at the other. Below a shorter hole it carries on,
   parallel to the nearest contact.
+- A lens needs its host above and below it in one block. A bed that a fault or the end of its hole
+  cuts off isn't one, and has an ordinary contact with the host.
 - Where only one of the two holes enters a block, its beds run level.
 - A hole whose collar is exactly on a fault begins in the block below it.
 - The bedding of one rock follows the surface even if one of the two holes has nothing but a gap in

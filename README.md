@@ -17,11 +17,12 @@ read, and 3 if the picture couldn't be saved or the schedule couldn't be printed
 Names are drawn on top of everything else, so on a crowded section a name can hide a run, or part of
 the tunnel's outline. A larger `--width` makes room.
 
-A fault that reaches the bottom of the section is named under the end of its line. Any other is named
-along its line, and such names are stacked in the order of their lines, whatever the file's order.
-Two faults that cross at their names have no order. **A stack stops at the top of the frame,** and
-any names that don't fit are printed over each other there. At the default size, about 18 fit over
-a line that is halfway down, and 3 over one at the very top. A taller picture can make room.
+A fault that reaches the bottom of the section is named under the end of its line. Any other is
+named along its line, and such names are stacked in the order of their lines, whatever the file's
+order. Two faults that cross at their names have no order. **A stack stops at the top of the
+frame,** and any names that don't fit are printed over each other there. At the default size, about
+18 fit over a line that is halfway down, and 3 over one at the very top. A taller picture can make
+room.
 
 ## The site file
 
@@ -227,8 +228,8 @@ Proved, for every site and point:
 - **Folding.** The rows still cover the tunnel, with no gap or overlap, and the totals still add up.
   Each stretch is wholly in one row, which lists all its formations and faults, and is open air just
   if the stretch is. No row has a better class than a point that counts in it, or any class if one
-  of those is hatched or a stretch in it is `Unknown`. At least half of each row had that row's class
-  before any folding, or was `Unknown` if the row is.
+  of those is hatched or a stretch in it is `Unknown`. At least half of each row had that row's
+  class before any folding, or was `Unknown` if the row is.
 - **Order.** The reader gives boreholes in order of chainage, and intervals and runs in order of
   depth with no overlaps. The types require that of any other code too, and check it at run time.
 - **Saving.** No picture is saved unless the reader accepted the site file. No schedule is printed

@@ -1,5 +1,8 @@
 # Reviews
 
+Bugs 1 to 5 have been fixed, and the question about `--shortest` is settled. Each review describes
+the program as it was at the commit that it names.
+
 ## 2027-01-07, at 80dc46f
 
 Two bugs were found. All of this was tried on the built program:
