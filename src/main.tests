@@ -805,3 +805,246 @@ test "a pasted comment and Turkish capitals don't split a formation" with scenar
     """
   expect_schedule(text, schedule)
 }
+
+test "of two lenses that run into each other, the higher passes over" with scenarios {
+  text = """
+    borehole A 0 100
+    formation 0 10 Sandstone
+    formation 10 20 Coal
+    formation 20 40 Sandstone
+    run 0 10 60
+    run 10 20 10
+    run 20 40 60
+    borehole B 100 100
+    formation 0 8 Sandstone
+    formation 8 18 Dolerite
+    formation 18 40 Sandstone
+    run 0 8 60
+    run 8 18 95
+    run 18 40 60
+    tunnel 1 0 85.9 100 85.9
+    """
+  schedule = """
+    From | To | Length | Class | Lowest RQD | Formations | Faults
+    0 | 39 | 39 | Very poor | 10 | Coal | -
+    39 | 51 | 12 | Very poor | 10 | Coal; Dolerite | -
+    51 | 100 | 49 | Excellent | 95 | Dolerite | -
+
+    Class | Length
+    Very poor | 51
+    Poor | 0
+    Fair | 0
+    Good | 0
+    Excellent | 49
+    Unknown | 0
+    Open air | 0
+
+    """
+  expect_schedule(text, schedule)
+}
+
+test "a gap's hatching follows the bedding toward the next hole" with scenarios {
+  text = """
+    borehole A 0 100
+    formation 0 2 Till
+    formation 2 20 Granite
+    formation 21 50 Granite
+    run 2 20 80
+    run 21 50 80
+    borehole B 100 100
+    formation 0 12 Till
+    formation 12 50 Granite
+    run 12 50 80
+    tunnel 1 0 75.98 100 75.98
+    """
+  schedule = """
+    From | To | Length | Class | Lowest RQD | Formations | Faults
+    0 | 20 | 20 | Good | 80 | Granite | -
+    20 | 40 | 20 | Unknown | 80 | Granite | -
+    40 | 100 | 60 | Good | 80 | Granite | -
+
+    Class | Length
+    Very poor | 0
+    Poor | 0
+    Fair | 0
+    Good | 80
+    Excellent | 0
+    Unknown | 20
+    Open air | 0
+
+    """
+  expect_schedule(text, schedule)
+}
+
+test "different beds between the same two formations each reach halfway" with scenarios {
+  text = """
+    borehole A 0 100
+    formation 0 5 Till
+    formation 5 15 Shale
+    formation 15 30 Granite
+    run 5 15 49
+    run 15 30 95
+    borehole B 100 100
+    formation 0 5 Till
+    formation 5 15 Tuff
+    formation 15 30 Granite
+    run 5 15 75
+    run 15 30 95
+    tunnel 4 0 88 100 88
+    """
+  schedule = """
+    From | To | Length | Class | Lowest RQD | Formations | Faults
+    0 | 50 | 50 | Poor | 49 | Shale | -
+    50 | 100 | 50 | Good | 75 | Tuff | -
+
+    Class | Length
+    Very poor | 0
+    Poor | 50
+    Fair | 0
+    Good | 50
+    Excellent | 0
+    Unknown | 0
+    Open air | 0
+
+    """
+  expect_schedule(text, schedule)
+}
+
+test "a run that crosses a contact is warned of, and doesn't count" with scenarios {
+  text = """
+    borehole A 0 100
+    formation 0 20 Shale
+    formation 20 40 Granite
+    run 0 18.5 60
+    run 18.5 21.5 5
+    run 21.5 40 95
+    borehole B 100 100
+    formation 0 20 Shale
+    formation 20 40 Granite
+    run 0 18.5 60
+    run 18.5 21.5 5
+    run 21.5 40 95
+    tunnel 4 0 78 100 78
+    """
+  schedule = """
+    From | To | Length | Class | Lowest RQD | Formations | Faults
+    0 | 100 | 100 | Fair | 60 | Shale; Granite | -
+
+    Class | Length
+    Very poor | 0
+    Poor | 0
+    Fair | 100
+    Good | 0
+    Excellent | 0
+    Unknown | 0
+    Open air | 0
+
+    """
+  warnings = ["A", "B"].map(hole => {
+    "rqd-section: warning: {hole}, 18.5 to 21.5 m (RQD 5) isn't interpolated: "
+      + "it isn't within one logged formation\n"
+  })
+
+  expect_schedule(text, schedule, stderr: warnings.join(""))
+}
+
+test "the ground between two faults is unknown if no hole enters it" with scenarios {
+  text = """
+    fault F1 30 100 30 0
+    fault F2 60 100 60 0
+    borehole A 0 100
+    formation 0 40 Granite
+    run 0 40 90
+    borehole B 100 100
+    formation 0 40 Granite
+    run 0 40 25
+    tunnel 4 0 70 100 70
+    """
+  schedule = """
+    From | To | Length | Class | Lowest RQD | Formations | Faults
+    0 | 29 | 29 | Excellent | 90 | Granite | -
+    29 | 30 | 1 | Excellent | 90 | Granite | F1
+    30 | 31 | 1 | Unknown | - | - | F1
+    31 | 59 | 28 | Unknown | - | - | -
+    59 | 60 | 1 | Unknown | - | - | F2
+    60 | 61 | 1 | Poor | 25 | Granite | F2
+    61 | 100 | 39 | Poor | 25 | Granite | -
+
+    Class | Length
+    Very poor | 0
+    Poor | 40
+    Fair | 0
+    Good | 0
+    Excellent | 30
+    Unknown | 30
+    Open air | 0
+
+    """
+  expect_schedule(text, schedule)
+}
+
+test "reads a file from Windows that is out of order, with odd spaces and comments" with scenarios {
+  text = """
+    \u{feff}#logged in May
+    borehole B 100 100
+    run 0 30 74 #box 4
+    formation 0 30 Red\u{a0} sandstone\u{2003}##\u{a0}weathered
+    tunnel 4 0 80 100 80
+    borehole A 0 100
+    formation 12 30 RED SANDSTONE
+    formation 0 12 red\tsandstone
+    run 0 30 50
+
+    """
+  schedule = """
+    From | To | Length | Class | Lowest RQD | Formations | Faults
+    0 | 100 | 100 | Fair | 50 | Red sandstone | -
+
+    Class | Length
+    Very poor | 0
+    Poor | 0
+    Fair | 100
+    Good | 0
+    Excellent | 0
+    Unknown | 0
+    Open air | 0
+
+    """
+  expect_schedule(text.replace("\n", "\r\n"), schedule)
+}
+
+fn expect_refused(text: Str, problem: Str) {
+  with_site(text, () => {
+    expect run_command("site out.ppm --schedule")
+      == CommandResult { exit_code: 1, stderr: "rqd-section: {problem}\n" }
+    expect read_file_bytes("out.ppm") is none
+  })
+}
+
+test "a # after a no-break space in a name is refused, as after a plain one" with scenarios {
+  text = """
+    borehole A 0 100
+    formation 0 10 Seam#1
+    formation 10 30 Seam\u{a0}#2
+    borehole B 100 100
+    formation 0 30 Seam#1
+    tunnel 4 0 80 100 80
+    """
+  expect_refused(
+    text,
+    "site:3: #2 could be a comment or part of the name: put a space after the #, or drop the #",
+  )
+}
+
+test "runs that are out of order and overlap by a millimetre are refused" with scenarios {
+  text = """
+    borehole A 0 100
+    formation 0 30 Granite
+    run 10 20 80
+    run 0 10.001 40
+    borehole B 100 100
+    formation 0 30 Granite
+    tunnel 4 0 80 100 80
+    """
+  expect_refused(text, "site:4: this overlaps the run from 10 to 20 m")
+}
