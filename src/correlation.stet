@@ -3,20 +3,9 @@
 // Contacts that both holes logged are joined by straight ties. Between two ties the bedding fans
 // from one to the other, and beyond the outermost it runs parallel to that one. With no ties it's
 // level. Where both holes begin in the block and logged just one rock, the surface is the only tie.
-import ./matching { Bed, Beds, Match }
-import ./site {
-  Borehole, Chainage, Elevation, Formation, Interval, Point, Span, intervals_descend, is_logged,
-}
-
-// The part of a borehole's log that is in the block. It has no stretch if the hole isn't in it.
-pub type Column {
-  chainage: Chainage,
-  collar: Elevation,
-  pub readonly stretch: Span?,
-  logged: List<Interval>,  // This says which formation is at a depth.
-  beds: List<Interval>,    // These set the bedding, and have no gap inside a formation.
-}
-  claim intervals_descend(@logged)
+import ./column { Column, are_one_rock, edges_of, span_over }
+import ./matching { Bed, Match, Positions }
+import ./site { Formation, Point, Span }
 
 // A line along the bedding, by the depth at which it reaches each hole. That may be above the
 // collar or below the end of the log.
@@ -32,99 +21,30 @@ const surface = Tie { left: 0, right: 0 }
 pub type Correlation { pub readonly left: Column, pub readonly right: Column, ties: List<Tie> }
   claim @left.chainage < @right.chainage
 
-// Within its stretch the column has just what the hole logged, and outside it has nothing.
-pub spec fn Column.is_part_of(self, hole: Borehole) -> Bool {
-  @chainage == hole.chainage and @collar == hole.collar and every depth: Int, formation: Formation {
-    @has(depth, formation) == (@reaches(depth) and is_logged(hole.intervals, depth, formation))
-  }
-}
-
-pub spec fn Column.has(self, depth: Int, formation: Formation) -> Bool {
-  is_logged(@logged, depth, formation)
-}
-
-pub fn Column.new(hole: Borehole, stretch: Span?) -> Column {
-  claim result.stretch == stretch and result.is_part_of(hole)
-
-  proof site.logs_are_in_order(hole)
-  Column {
-    chainage: hole.chainage,
-    collar: hole.collar,
-    stretch,
-    logged: parts_within(stretch, hole.intervals),
-    beds: parts_within(stretch, with_gaps_filled(hole.intervals)),
-  }
-}
-
-fn parts_within(stretch: Span?, intervals: [Interval]) -> List<Interval> {
-  intervals.filter_map(interval => {
-    inside = try stretch
-    if not interval.span.overlaps(inside) { return none }
-    top = max(interval.span.top, inside.top)
-    bottom = min(interval.span.bottom, inside.bottom)
-    Interval { span: Span { top, bottom }, formation: interval.formation }
-  })
-}
-
-// Fills each gap that has one formation above and below it. This needs the whole log, since a fault
-// may cross the gap.
-fn with_gaps_filled(intervals: [Interval]) -> List<Interval> {
-  intervals
-    .chunks_by(interval => interval.formation)
-    .map(row => Interval { span: span_over(row), formation: row[0].formation })
-}
-
-fn span_over(row: [Interval]) -> Span {
-  Span { top: row[0].span.top, bottom: row[row.size - 1].span.bottom }
-}
-
-fn edges_of(intervals: [Interval]) -> List<Int> {
-  intervals.flat_map(interval => [Int(interval.span.top), Int(interval.span.bottom)])
-}
-
-pub fn Column.reaches(self, depth: Int) -> Bool {
-  @stretch is some(span) and span.top <= depth < span.bottom
-}
-
-fn Column.formation_at(self, depth: Int) -> Formation? {
-  claim every formation: Formation { (result == formation) == @has(depth, formation) }
-
-  bed = try @logged.get(@logged.partition_point(bed => bed.span.bottom <= depth))
-  if bed.span.top <= depth { bed.formation } else { none }
-}
-
-fn Column.beds_to_match(self) -> List<Bed> {
-  @beds.map(bed => Bed {
-    formation: bed.formation,
-    top: @collar - bed.span.top,
-    bottom: @collar - bed.span.bottom,
+// A bed is one of a column's filled intervals, so a match's positions are in that list too.
+fn beds_of(log: Column) -> List<Bed> {
+  log.filled.map(interval => Bed {
+    formation: interval.formation,
+    top: log.collar - interval.span.top,
+    bottom: log.collar - interval.span.bottom,
   })
 }
 
 // The top of the first bed and the bottom of the last are just where the column ends, at the
 // ground, a fault or the end of the hole. Every other boundary is a contact.
-fn Column.has_contact_above(self, beds: Beds) -> Bool { beds.first > 0 }
-fn Column.has_contact_below(self, beds: Beds) -> Bool { beds.last < @beds.size - 1 }
+fn has_contact_above(at: Positions) -> Bool { at.first > 0 }
+fn has_contact_below(log: Column, at: Positions) -> Bool { at.last < log.filled.size - 1 }
 
-fn Column.span_of(self, beds: Beds) -> Span { span_over(@beds[beds.first..beds.last + 1]) }
+fn span_of(log: Column, at: Positions) -> Span { span_over(log.filled[at.first..at.last + 1]) }
 
 // One or more beds in a row that only one hole met, inside a host formation that both did.
 data Lens { span: Span, contacts: List<Int> }
 
-fn Column.lenses(self, beds: Beds, host: Formation) -> List<Lens> {
-  @beds[beds.first..beds.last]
+fn lenses_in(log: Column, at: Positions, host: Formation) -> List<Lens> {
+  log.filled[at.first..at.last]
     .chunks_by(bed => bed.formation == host)
     .filter(row => row[0].formation != host)
     .map(row => Lens { span: span_over(row), contacts: edges_of(row) })
-}
-
-// Both holes begin in the block, and all that they logged in it is one formation.
-pub fn are_one_rock(left: Column, right: Column) -> Bool {
-  rock = (left.logged.first() else right.logged.first())?.formation
-  left.reaches(0)
-    and right.reaches(0)
-    and left.logged.all(bed => bed.formation == rock)
-    and right.logged.all(bed => bed.formation == rock)
 }
 
 pub fn Correlation.new(take left: Column, take right: Column) -> Correlation {
@@ -134,7 +54,7 @@ pub fn Correlation.new(take left: Column, take right: Column) -> Correlation {
 
   if are_one_rock(left, right) { return Correlation { left, right, ties: [surface] } }
 
-  matches = matching.match_beds(left.beds_to_match(), right.beds_to_match())
+  matches = matching.match_beds(beds_of(left), beds_of(right))
   var correlation = Correlation { left, right, ties: [] }
   correlation.add_ties(correlation.shared_contacts(matches))
   correlation.add_ties(correlation.contacts_past_an_end(matches))
@@ -150,21 +70,19 @@ fn Correlation.add_ties(edit self, take more: List<Tie>) {
 }
 
 fn Correlation.top_of(self, pair: Match) -> Tie {
-  Tie { left: @left.span_of(pair.left).top, right: @right.span_of(pair.right).top }
+  Tie { left: span_of(@left, pair.left).top, right: span_of(@right, pair.right).top }
 }
 
 fn Correlation.bottom_of(self, pair: Match) -> Tie {
-  Tie { left: @left.span_of(pair.left).bottom, right: @right.span_of(pair.right).bottom }
+  Tie { left: span_of(@left, pair.left).bottom, right: span_of(@right, pair.right).bottom }
 }
 
 fn Correlation.shared_contacts(self, matches: [Match]) -> List<Tie> {
   var ties = List<Tie>()
   for pair in matches {
-    if @left.has_contact_above(pair.left) and @right.has_contact_above(pair.right) {
-      ties.push(@top_of(pair))
-    }
+    if has_contact_above(pair.left) and has_contact_above(pair.right) { ties.push(@top_of(pair)) }
 
-    if @left.has_contact_below(pair.left) and @right.has_contact_below(pair.right) {
+    if has_contact_below(@left, pair.left) and has_contact_below(@right, pair.right) {
       ties.push(@bottom_of(pair))
     }
   }
@@ -178,14 +96,14 @@ fn Correlation.contacts_past_an_end(self, matches: [Match]) -> List<Tie> {
   var ties = List<Tie>()
   for pair in matches {
     top = @top_of(pair)
-    match (@left.has_contact_above(pair.left), @right.has_contact_above(pair.right)) {
+    match (has_contact_above(pair.left), has_contact_above(pair.right)) {
       (true, false) => ties.push(Tie { ..top, right: min(top.right, @from_left(top.left)) })
       (false, true) => ties.push(Tie { ..top, left: min(top.left, @from_right(top.right)) })
       else => {}
     }
 
     base = @bottom_of(pair)
-    match (@left.has_contact_below(pair.left), @right.has_contact_below(pair.right)) {
+    match (has_contact_below(@left, pair.left), has_contact_below(@right, pair.right)) {
       (true, false) => ties.push(Tie { ..base, right: max(base.right, @from_left(base.left)) })
       (false, true) => ties.push(Tie { ..base, left: max(base.left, @from_right(base.right)) })
       else => {}
@@ -199,11 +117,11 @@ fn Correlation.contacts_past_an_end(self, matches: [Match]) -> List<Tie> {
 fn Correlation.lens_contacts(self, matches: [Match]) -> List<Tie> {
   var ties = List<Tie>()
   for pair in matches {
-    in_left = @left.lenses(pair.left, pair.formation)
-    in_right = @right.lenses(pair.right, pair.formation)
+    in_left = lenses_in(@left, pair.left, pair.formation)
+    in_right = lenses_in(@right, pair.right, pair.formation)
     for lens in in_left {
       above = in_right.partition_point(other => not @passes_over(lens, other))
-      ends = carry_lens(lens, @right.span_of(pair.right), depth => @from_left(depth))
+      ends = carry_lens(lens, span_of(@right, pair.right), depth => @from_left(depth))
       for (left, right) in ends {
         ties.push(Tie { left, right: clear_of(in_right, above, right) })
       }
@@ -211,7 +129,7 @@ fn Correlation.lens_contacts(self, matches: [Match]) -> List<Tie> {
 
     for lens in in_right {
       above = in_left.partition_point(other => @passes_over(other, lens))
-      ends = carry_lens(lens, @left.span_of(pair.left), depth => @from_right(depth))
+      ends = carry_lens(lens, span_of(@left, pair.left), depth => @from_right(depth))
       for (right, left) in ends {
         ties.push(Tie { left: clear_of(in_left, above, left), right })
       }
@@ -259,8 +177,8 @@ fn Correlation.from_right(self, depth: Int) -> Int {
   @bedding_at(@right.chainage, @right.collar - depth).tie.left
 }
 
-// The lines along the bedding through the top and the bottom of each bed that either hole logged.
-pub fn Correlation.bed_edges(self) -> List<Tie> {
+// The lines along the bedding through the top and the bottom of each interval that was logged.
+pub fn Correlation.logged_edges(self) -> List<Tie> {
   edges_of(@left.logged).map(depth => Tie { left: depth, right: @from_left(depth) })
     + edges_of(@right.logged).map(depth => Tie { left: @from_right(depth), right: depth })
 }
@@ -392,18 +310,4 @@ pub fn Correlation.place(self, point: Point) -> Placement? {
   }
 
   Placement { formation: try formation, bedding: tie }
-}
-
-pub spec fn Column.has_only(self, rock: Formation) -> Bool {
-  every depth: Int, other: Formation {
-    if @has(depth, other) { other == rock }
-  }
-}
-
-pub proof fn one_rock_is_recognized(left: Column, right: Column, rock: Formation) {
-  require left.reaches(0), left.has_only(rock), right.reaches(0), right.has_only(rock)
-  claim are_one_rock(left, right)
-
-  prove every bed in left.logged { left.has(bed.span.top, bed.formation) }
-  prove every bed in right.logged { right.has(bed.span.top, bed.formation) }
 }

@@ -1,6 +1,7 @@
 import random { Rng }
 import ./blocks
 import ./samples
+import ./site { Borehole, Interval }
 
 // Each character is a metre of the log, and a dot wasn't logged.
 fn column(chainage: Int, collar: Int, letters: Str) -> Column {

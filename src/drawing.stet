@@ -15,7 +15,7 @@ pub fn draw(section: Section, sheet: Sheet) -> Canvas {
   })
 
   linework.draw_contacts(edit canvas, section, sheet)
-  linework.trace_bed_edges(edit canvas, section, sheet)
+  linework.trace_logged_edges(edit canvas, section, sheet)
   linework.draw_surface(edit canvas, site, sheet)
   if site.tunnel is some(tunnel) { linework.draw_tunnel(edit canvas, tunnel, sheet) }
   linework.draw_boreholes(edit canvas, site, sheet)

@@ -127,7 +127,7 @@ fn Inspection.is_near_contact(self, at: Vec2) -> Bool {
   for panel in 0..holes.size - 1 {
     left = holes[panel]
     right = holes[panel + 1]
-    lines = @section.bed_edges(panel)
+    lines = @section.logged_edges(panel)
     for chainage in max(from.chainage, left.chainage)..=min(to.chainage, right.chainage) {
       for line in lines {
         rise = (right.collar - line.right - left.collar + line.left) * (chainage - left.chainage)

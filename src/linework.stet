@@ -41,14 +41,14 @@ pub fn draw_contacts(edit canvas: Canvas, section: Section, sheet: Sheet) {
 }
 
 // A bed that is thinner than a pixel can pass between the pixels that draw_contacts compares. So
-// this follows the edges of every logged bed, and compares points that are a millimetre apart.
-pub fn trace_bed_edges(edit canvas: Canvas, section: Section, sheet: Sheet) {
+// this follows the edges of every logged interval, and compares points a millimetre apart.
+pub fn trace_logged_edges(edit canvas: Canvas, section: Section, sheet: Sheet) {
   holes = section.cores.site.boreholes
   for panel in 0..holes.size - 1 {
     left = holes[panel]
     right = holes[panel + 1]
     width = right.chainage - left.chainage
-    for line in section.bed_edges(panel) {
+    for line in section.logged_edges(panel) {
       start = left.collar - line.left
       end = right.collar - line.right
       pixels = vec2(

@@ -1,15 +1,15 @@
 // Decides which beds in one borehole are the same as which in the next.
 import ./site { Formation }
 
-// The top and the bottom are elevations.
+// One formation in one hole, with any gaps inside it filled. The top and the bottom are elevations.
 pub data Bed { formation: Formation, top: Int, bottom: Int }
 
-// A range of positions in a log, including both ends.
-pub data Beds { first: Size, last: Size }
+// A range of positions in a list of beds, including both ends.
+pub data Positions { first: Size, last: Size }
 
 // Both ranges begin and end with this formation. If one has other formations inside it, they're
 // lenses that the other borehole didn't meet.
-pub data Match { formation: Formation, left: Beds, right: Beds }
+pub data Match { formation: Formation, left: Positions, right: Positions }
 
 // The positions of a bed in each log, which are of one formation.
 data Pair { left: Size, right: Size }
@@ -41,8 +41,8 @@ pub fn match_beds(left: [Bed], right: [Bed]) -> List<Match> {
 
     matches.push(Match {
       formation: left[first.left].formation,
-      left: Beds { first: first.left, last: last.left },
-      right: Beds { first: first.right, last: last.right },
+      left: Positions { first: first.left, last: last.left },
+      right: Positions { first: first.right, last: last.right },
     })
 
     some(:begin(next)) = step else return matches

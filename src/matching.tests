@@ -51,11 +51,11 @@ fn stacked(collar: Int, layers: Layers) -> List<Bed> {
   beds
 }
 
-fn ranges_from(beds: [Bed], from: Int) -> List<Beds> {
-  var ranges = List<Beds>()
+fn ranges_from(beds: [Bed], from: Int) -> List<Positions> {
+  var ranges = List<Positions>()
   for first in from..beds.size {
     for last in first..beds.size {
-      if beds[first].formation == beds[last].formation { ranges.push(Beds { first, last }) }
+      if beds[first].formation == beds[last].formation { ranges.push(Positions { first, last }) }
     }
   }
 
@@ -79,7 +79,7 @@ fn all_matchings(left: [Bed], right: [Bed], i: Int = 0, j: Int = 0) -> List<List
 }
 
 // Whether each range has every bed of its formation that is between the ranges on either side.
-fn takes_in_lenses(beds: [Bed], ranges: [Beds]) -> Bool {
+fn takes_in_lenses(beds: [Bed], ranges: [Positions]) -> Bool {
   every i, range in ranges {
     from = if i > 0 { ranges[i - 1].last + 1 } else { 0 }
     to = ranges.get(i + 1)?.first else beds.size
@@ -91,7 +91,7 @@ fn takes_in_lenses(beds: [Bed], ranges: [Beds]) -> Bool {
 
 // How far this hole's contacts have to rise to get over the range in the other, or fall to get
 // under it.
-fn detour(beds: [Bed], range: Beds, others: [Bed], other: Beds) -> Int {
+fn detour(beds: [Bed], range: Positions, others: [Bed], other: Positions) -> Int {
   up = if range.first > 0 { others[other.first].top - beds[range.first].top } else { 0 }
   down = if range.last + 1 < beds.size {
     beds[range.last].bottom - others[other.last].bottom

@@ -2,8 +2,9 @@
 part proofs/section
 
 import ./blocks { Block, is_inside, is_stretch, side_at }
+import ./column { Column, are_one_rock }
 import ./cores { Cores, is_valid_source }
-import ./correlation { Column, Correlation, Placement, Tie, are_one_rock, blend }
+import ./correlation { Correlation, Placement, Tie, blend }
 import ./rock_class { Rqd }
 import ./site { Borehole, Boreholes, Depth, Fault, Formation, Point, Run, Site, is_logged }
 import ./weighting { Neighbor, Source }
@@ -74,9 +75,9 @@ fn correlate(faults: [Fault], left: Borehole, right: Borehole) -> Map<Block, Cor
 }
 
 // Lines across the panel along which there may be a contact. One may run on past its own block.
-pub fn Section.bed_edges(self, panel: Size) -> Set<Tie> {
+pub fn Section.logged_edges(self, panel: Size) -> Set<Tie> {
   var lines = Set<Tie>()
-  for _, correlation in @panels[panel] { lines.extend(correlation.bed_edges()) }
+  for _, correlation in @panels[panel] { lines.extend(correlation.logged_edges()) }
   lines
 }
 

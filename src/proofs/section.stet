@@ -78,7 +78,7 @@ proof fn placed_in_one_rock(section: Section, panel: Size, rock: Formation, poin
     if section.panels[panel].get(block) is some(found) {
       column_of_one_rock(faults, left, block, found.left, rock, point)
       column_of_one_rock(faults, right, block, found.right, rock, point)
-      correlation.one_rock_is_recognized(found.left, found.right, rock)
+      column.one_rock_is_recognized(found.left, found.right, rock)
       prove found.follows_surface()
       spec tie = found.bedding_at(point.chainage, point.elevation).tie
       only_one_depth_fits(left, right, point, tie.left)
