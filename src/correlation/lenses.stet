@@ -4,48 +4,57 @@ part of correlation
 // One or more beds in a row that only one hole met, inside a host formation that both did.
 data Lens { span: Span, contacts: List<Int> }
 
-fn lenses_in(log: Column, at: Positions, host: Formation) -> List<Lens> {
-  log.filled[at.first..at.last]
-    .chunks_by(bed => bed.formation == host)
-    .filter(row => row[0].formation != host)
+type Hole = left | right
+
+// A matched formation as one of the holes met it, with its lenses from the top down.
+data Host { hole: Hole, span: Span, lenses: List<Lens> }
+
+fn Host.new(hole: Hole, log: Column, at: Positions, formation: Formation) -> Host {
+  lenses = log.filled[at.first..at.last]
+    .chunks_by(interval => interval.formation == formation)
+    .filter(row => row[0].formation != formation)
     .map(row => Lens { span: span_over(row), contacts: edges_of(row) })
+  Host { hole, span: span_of(log, at), lenses }
 }
 
-// Each lens runs as it would alone, but ends beside any of the other hole's that is in its way.
 fn Correlation.lens_contacts(self, matches: [Match]) -> List<Tie> {
-  var ties = List<Tie>()
-  for pair in matches {
-    in_left = lenses_in(@left, pair.left, pair.formation)
-    in_right = lenses_in(@right, pair.right, pair.formation)
-    for lens in in_left {
-      above = in_right.partition_point(other => not @passes_over(lens, other))
-      ends = carry_lens(lens, span_of(@right, pair.right), depth => @from_left(depth))
-      for (left, right) in ends {
-        ties.push(Tie { left, right: clear_of(in_right, above, right) })
-      }
-    }
+  matches.flat_map(pair => {
+    left = Host(:left, @left, pair.left, pair.formation)
+    right = Host(:right, @right, pair.right, pair.formation)
+    @route_lenses(near: left, far: right) + @route_lenses(near: right, far: left)
+  })
+}
 
-    for lens in in_right {
-      above = in_left.partition_point(other => @passes_over(other, lens))
-      ends = carry_lens(lens, span_of(@left, pair.left), depth => @from_right(depth))
-      for (right, left) in ends {
-        ties.push(Tie { left: clear_of(in_left, above, left), right })
-      }
+// Each lens runs as it would alone, but stays between the far hole's lenses that pass over it and
+// those that pass under it.
+fn Correlation.route_lenses(self, near: Host, far: Host) -> List<Tie> {
+  var ties = List<Tie>()
+  for lens in near.lenses {
+    first_under = far.lenses.partition_point(other => not @passes_over(near.hole, lens, other))
+    over = far.lenses.get(first_under - 1)?.span
+    under = far.lenses.get(first_under)?.span
+    for (here, there) in carry_lens(lens, far.span, depth => @follow_from(near.hole, depth)) {
+      ties.push(tie_from(near.hole, here, kept_between(there, over, under)))
     }
   }
 
   ties
 }
 
-// The lens whose middle is higher in the bedding passes over the other, or on a tie the left one.
-fn Correlation.passes_over(self, left: Lens, right: Lens) -> Bool {
-  @from_left(left.span.middle()) <= right.span.middle()
+// Whether a lens in this hole passes over one in the other. It does if its middle is higher in the
+// bedding, or on a tie if it's the left one. Both holes' lenses are compared at the right hole, so
+// that rounding can't make each pass over the other.
+fn Correlation.passes_over(self, hole: Hole, lens: Lens, other: Lens) -> Bool {
+  match hole {
+    :left => @from_left(lens.span.middle()) <= other.span.middle()
+    :right => lens.span.middle() < @from_left(other.span.middle())
+  }
 }
 
-// The nearest depth in a hole that has the first `above` of its lenses over it, and the rest under.
-fn clear_of(lenses: [Lens], above: Size, depth: Int) -> Int {
-  if lenses.get(above - 1) is some(upper) and depth < upper.span.bottom { return upper.span.bottom }
-  if lenses.get(above) is some(lower) and depth > lower.span.top { return lower.span.top }
+// The nearest depth that is below the lens `over` and above the lens `under`.
+fn kept_between(depth: Int, over: Span?, under: Span?) -> Int {
+  if over is some(upper) and depth < upper.bottom { return upper.bottom }
+  if under is some(lower) and depth > lower.top { return lower.top }
   depth
 }
 
@@ -64,4 +73,18 @@ fn carry_lens(lens: Lens, host: Span, follow: fn(Int) -> Int) -> List<(Int, Int)
 
     (depth, there)
   })
+}
+
+fn Correlation.follow_from(self, hole: Hole, depth: Int) -> Int {
+  match hole {
+    :left => @from_left(depth)
+    :right => @from_right(depth)
+  }
+}
+
+fn tie_from(hole: Hole, here: Int, there: Int) -> Tie {
+  match hole {
+    :left => Tie { left: here, right: there }
+    :right => Tie { left: there, right: here }
+  }
 }
