@@ -113,7 +113,7 @@ test "a row that had to stay is folded once its neighbor has enough ground of it
   expect_folded("4 good, 2 poor, 2 good f0, 3 poor f1, 6 poor f0", "17 poor f0 f1")
 }
 
-// The rest compares `folded` with a slow, plain model of the ticket's steps. There a row is the
+// The rest compares `folded` with a slow, plain model of README.md's steps. There a row is the
 // stretches that it's made of, and its cells are worked out from them each time.
 data ModelRow { rating: Rating, parts: List<Stretch> }
 

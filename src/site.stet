@@ -7,6 +7,8 @@ pub type Chainage = Int where -1_000_000_000 <= it <= 1_000_000_000
 pub type Elevation = Int where -100_000_000 <= it <= 100_000_000
 pub type Depth = Int where 0 <= it <= 100_000_000  // This is measured down from a collar.
 
+pub const metre = 1000
+
 pub type Metres = Decimal(3)
 
 // A position in Site.formation_names.

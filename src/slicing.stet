@@ -1,8 +1,7 @@
 // Cuts the tunnel into the slices that its schedule is made of.
 import ./blocks { offset }
-import ./site { Chainage, Fault, FloorPoint, Point, Tunnel, TunnelHeight }
+import ./site { Chainage, Fault, FloorPoint, Point, Tunnel, TunnelHeight, metre }
 
-const metre = 1000
 const centimetre = 10
 
 // A straight length of the tunnel, from one of its floor's points to the next.
