@@ -1,7 +1,7 @@
 // Folds the schedule's short stretches into their neighbors.
 part folding/rows, proofs/folding
 
-import ./schedule { Rating, Stretch, covers, lower }
+import ./schedule { Rating, Stretch, covers, is_no_better_than_its_ground, lower }
 import ./section { Section }
 import ./site { Chainage, Tunnel, metre }
 import ./slicing
@@ -168,7 +168,7 @@ spec fn length_rated(stretches: [Stretch], rating: Rating, from: Int, to: Int) -
   })
 }
 
-// The harm to prevent: ground that is poorer than its row says, or that nothing is known of.
+// What is claimed of the schedule's stretches is still true once they're folded.
 pub proof fn no_row_is_better_than_its_ground(
   section: Section,
   tunnel: Tunnel,
@@ -176,36 +176,11 @@ pub proof fn no_row_is_better_than_its_ground(
 ) {
   claim if schedule.stretches_of(section, tunnel) returns stretches
       and folded(stretches, shortest) returns rows {
-    every row in rows {
-      every slice in slicing.slices_of(tunnel) {
-        every point in slice.points() {
-          if row.from <= point.chainage < row.to
-              and row.rating is :rock(class)
-              and schedule.counts(section, point) {
-            section.ground_at(point) is :known(_, some(found)) and found.rqd >= class.lowest
-          }
-        }
-      }
-    }
+    every row in rows { is_no_better_than_its_ground(section, tunnel, row) }
   }
 
   if schedule.stretches_of(section, tunnel) returns stretches
       and folded(stretches, shortest) returns rows {
-    prove every row in rows {
-      every slice in slicing.slices_of(tunnel) {
-        every point in slice.points() {
-          if row.from <= point.chainage < row.to
-              and row.rating is :rock(class)
-              and schedule.counts(section, point) {
-            section.ground_at(point) is :known(_, some(found)) and found.rqd >= class.lowest
-          }
-        }
-      }
-    } by {
-      stretches_rise(rows)
-      if row.from <= point.chainage < row.to {
-        prove overlap(row, stretches[position_at(stretches, point.chainage)])
-      }
-    }
+    fair_rows_are_safe(section, tunnel, stretches, rows)
   }
 }

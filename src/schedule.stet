@@ -79,6 +79,20 @@ spec fn is_rated(section: Section, slice: TunnelSlice, rating: Rating) -> Bool {
   }
 }
 
+// The harm to prevent: ground that is poorer than the schedule says, or that nothing is known of.
+pub spec fn is_no_better_than_its_ground(section: Section, tunnel: Tunnel, row: Stretch) -> Bool {
+  every slice in slices_of(tunnel) {
+    every point in slice.points() { is_safe_at(section, row, point) }
+  }
+}
+
+// If the row has a class, and the point is in it and counts, the point has that class or a better.
+pub spec fn is_safe_at(section: Section, row: Stretch, point: Point) -> Bool {
+  if row.from <= point.chainage < row.to and row.rating is :rock(class) and counts(section, point) {
+    section.ground_at(point) is :known(_, some(found)) and found.rqd >= class.lowest
+  }
+}
+
 pub fn stretches_of(section: Section, tunnel: Tunnel) -> List<Stretch> {
   spec first = tunnel.floor[0].chainage
   spec last = tunnel.floor[tunnel.floor.size - 1].chainage
@@ -92,18 +106,7 @@ pub fn stretches_of(section: Section, tunnel: Tunnel) -> List<Stretch> {
     }
   }
 
-  // The harm to prevent: ground that is poorer than the schedule says, or that nothing is known of.
-  claim every stretch in result {
-    every slice in slices_of(tunnel) {
-      every point in slice.points() {
-        if stretch.from <= point.chainage < stretch.to
-            and stretch.rating is :rock(class)
-            and counts(section, point) {
-          section.ground_at(point) is :known(_, some(found)) and found.rqd >= class.lowest
-        }
-      }
-    }
-  }
+  claim every stretch in result { is_no_better_than_its_ground(section, tunnel, stretch) }
 
   stretches = joined(parallel.map(slices_of(tunnel), slice => judge(section, slice)))
   proof totals_add_up(stretches, first, last)

@@ -17,6 +17,34 @@ spec fn position_at(stretches: [Stretch], chainage: Int) -> Int {
   if stretches[last].from <= chainage { last } else { position_at(stretches[..last], chainage) }
 }
 
+// Each point of a row is in one of the stretches, whose class is no poorer than the row's.
+proof fn fair_rows_are_safe(
+  section: Section,
+  tunnel: Tunnel,
+  stretches: [Stretch],
+  rows: [Stretch],
+) {
+  require is_unbroken(stretches)
+  require covers(rows, stretches[0].from, stretches[stretches.size - 1].to)
+  require every stretch in stretches { is_no_better_than_its_ground(section, tunnel, stretch) }
+  require every row in rows { is_fairly_rated(row, stretches) }
+  claim every row in rows { is_no_better_than_its_ground(section, tunnel, row) }
+
+  stretches_rise(rows)
+  prove every row in rows {
+    every slice in slicing.slices_of(tunnel) {
+      every point in slice.points() { schedule.is_safe_at(section, row, point) }
+    }
+  } by {
+    if row.from <= point.chainage < row.to {
+      spec stretch = stretches[position_at(stretches, point.chainage)]
+      prove overlap(row, stretch)
+      prove is_no_better_than_its_ground(section, tunnel, stretch)
+      prove schedule.is_safe_at(section, stretch, point)
+    }
+  }
+}
+
 proof fn each_stretch_has_its_rating(stretches: [Stretch]) {
   claim every stretch in stretches {
     length_rated(stretches, stretch.rating, stretch.from, stretch.to) >= stretch.to - stretch.from
