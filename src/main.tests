@@ -1,5 +1,6 @@
 // These tests run the real main on a simulated machine.
 import server/scenarios { CommandResult, read_file, read_file_bytes, run_command }
+import ./site { Metres }
 
 const logs = """
   borehole A 0 100
@@ -124,12 +125,33 @@ test "warns of the tunnel last" with scenarios {
 }
 
 // The schedule is given with " | " for each tab.
-fn expect_schedule(text: Str, schedule: Str, options: Str = "", stderr: Str = "") {
+fn expect_printed(text: Str, schedule: Str, options: Str = "", stderr: Str = "") {
   with_site(text, () => {
     expect run_command("site out.ppm --schedule{options}")
       == CommandResult { stdout: schedule.replace(" | ", "\t"), stderr }
     expect read_file_bytes("out.ppm") is not none
   })
+}
+
+// The schedule has these rows under its heading, and then their totals, which are added up here.
+fn expect_schedule(text: Str, rows: Str, options: Str = "", stderr: Str = "") {
+  heading = "From | To | Length | Class | Lowest RQD | Formations | Faults"
+  totals = ["Very poor", "Poor", "Fair", "Good", "Excellent", "Unknown", "Open air"]
+    .map(class => "{class} | {metres_in(rows, class)}\n")
+    .join("")
+  expect_printed(text, "{heading}\n{rows}\n\nClass | Length\n{totals}", options, stderr)
+}
+
+fn metres_in(rows: Str, class: Str) -> F64 {
+  var millimetres = 0
+  for row in rows.lines() {
+    [_, _, length, row_class, ..] = row.split_text(" | ").list() else panic("it's a row")
+    if row_class == class {
+      millimetres += (Metres.read(length) else panic("it's a length")).units
+    }
+  }
+
+  F64(millimetres) / 1000
 }
 
 const granite = """
@@ -163,7 +185,7 @@ test "prints the schedule, whatever the picture's size" with scenarios {
     Open air | 0
 
     """
-  expect_schedule(level_tunnel, schedule, options: each("", " --width 800 --height 500"))
+  expect_printed(level_tunnel, schedule, options: each("", " --width 800 --height 500"))
 }
 
 test "a seam that wasn't cored makes its stretch unknown" with scenarios {
@@ -184,43 +206,33 @@ test "a seam that wasn't cored makes its stretch unknown" with scenarios {
     run 20.05 30 30
     run 30 50 60
     """
-  schedule = """
-    From | To | Length | Class | Lowest RQD | Formations | Faults
+  rows = """
     1000 | 1020 | 20 | Good | 80 | Sandstone | -
     1020 | 1037 | 17 | Unknown | 30 | Sandstone; Coal; Mudstone, laminated | -
     1037 | 1087 | 50 | Poor | 30 | Mudstone, laminated | -
     1087 | 1100 | 13 | Fair | 50 | Mudstone, laminated | -
-
-    Class | Length
-    Very poor | 0
-    Poor | 50
-    Fair | 13
-    Good | 20
-    Excellent | 0
-    Unknown | 17
-    Open air | 0
-
     """
-  expect_schedule(text, schedule, options: " --width 800 --height 500")
+  expect_schedule(text, rows, options: " --width 800 --height 500")
 }
 
+// A sloping fault and an upright one, with a different class in each of the three blocks.
+const west_and_east = """
+  fault West 20 100 60 60
+  fault East 150 100 150 0
+  borehole A 0 100
+  formation 0 40 Granite
+  run 0 40 92
+  borehole B 100 100
+  formation 0 40 Granite
+  run 0 40 45
+  borehole C 200 100
+  formation 0 40 Granite
+  run 0 40 78
+  tunnel 6 10 70 190 70
+  """
+
 test "the schedule names each fault where it touches the tunnel" with scenarios {
-  text = """
-    fault West 20 100 60 60
-    fault East 150 100 150 0
-    borehole A 0 100
-    formation 0 40 Granite
-    run 0 40 92
-    borehole B 100 100
-    formation 0 40 Granite
-    run 0 40 45
-    borehole C 200 100
-    formation 0 40 Granite
-    run 0 40 78
-    tunnel 6 10 70 190 70
-    """
-  schedule = """
-    From | To | Length | Class | Lowest RQD | Formations | Faults
+  rows = """
     10 | 43 | 33 | Excellent | 92 | Granite | -
     43 | 44 | 1 | Excellent | 92 | Granite | West
     44 | 51 | 7 | Poor | 45 | Granite | West
@@ -228,18 +240,8 @@ test "the schedule names each fault where it touches the tunnel" with scenarios 
     149 | 150 | 1 | Poor | 45 | Granite | East
     150 | 151 | 1 | Good | 78 | Granite | East
     151 | 190 | 39 | Good | 78 | Granite | -
-
-    Class | Length
-    Very poor | 0
-    Poor | 106
-    Fair | 0
-    Good | 40
-    Excellent | 34
-    Unknown | 0
-    Open air | 0
-
     """
-  expect_schedule(text, schedule)
+  expect_schedule(west_and_east, rows)
 }
 
 test "a tunnel may leave the section, cross a valley and dive below the holes" with scenarios {
@@ -255,26 +257,15 @@ test "a tunnel may leave the section, cross a valley and dive below the holes" w
     run 0 40 60
     tunnel 4 -2.5 100 70.25 100 99.75 70.5
     """
-  schedule = """
-    From | To | Length | Class | Lowest RQD | Formations | Faults
+  rows = """
     -2.5 | 0 | 2.5 | Unknown | - | - | -
     0 | 40 | 40 | Fair | 60 | Gneiss | -
     40 | 60 | 20 | Open air | - | - | -
     60 | 90 | 30 | Fair | 60 | Gneiss | -
     90 | 94 | 4 | Unknown | 60 | Gneiss | -
     94 | 99.75 | 5.75 | Unknown | - | - | -
-
-    Class | Length
-    Very poor | 0
-    Poor | 0
-    Fair | 70
-    Good | 0
-    Excellent | 0
-    Unknown | 12.25
-    Open air | 20
-
     """
-  expect_schedule(text, schedule, stderr: runs_off)
+  expect_schedule(text, rows, stderr: runs_off)
 }
 
 test "names are spelled and ordered as the file first gives them" with scenarios {
@@ -338,75 +329,28 @@ const good_in_the_middle = """
   """
 
 test "a short stretch is folded, and the two beside it become one" with scenarios {
-  schedule = """
-    From | To | Length | Class | Lowest RQD | Formations | Faults
+  rows = """
     0 | 150 | 150 | Fair | 60 | Granite | -
-
-    Class | Length
-    Very poor | 0
-    Poor | 0
-    Fair | 150
-    Good | 0
-    Excellent | 0
-    Unknown | 0
-    Open air | 0
-
     """
-  expect_schedule(good_in_the_middle, schedule, options: " --shortest 26")
+  expect_schedule(good_in_the_middle, rows, options: " --shortest 26")
 }
 
 test "a stretch of just the shortest length stays" with scenarios {
-  schedule = """
-    From | To | Length | Class | Lowest RQD | Formations | Faults
+  rows = """
     0 | 42 | 42 | Fair | 60 | Granite | -
     42 | 67 | 25 | Good | 75 | Granite | -
     67 | 150 | 83 | Fair | 60 | Granite | -
-
-    Class | Length
-    Very poor | 0
-    Poor | 0
-    Fair | 125
-    Good | 25
-    Excellent | 0
-    Unknown | 0
-    Open air | 0
-
     """
-  expect_schedule(good_in_the_middle, schedule, options: " --shortest 25")
+  expect_schedule(good_in_the_middle, rows, options: " --shortest 25")
 }
 
 test "folded rows still list their faults" with scenarios {
-  text = """
-    fault West 20 100 60 60
-    fault East 150 100 150 0
-    borehole A 0 100
-    formation 0 40 Granite
-    run 0 40 92
-    borehole B 100 100
-    formation 0 40 Granite
-    run 0 40 45
-    borehole C 200 100
-    formation 0 40 Granite
-    run 0 40 78
-    tunnel 6 10 70 190 70
-    """
-  schedule = """
-    From | To | Length | Class | Lowest RQD | Formations | Faults
+  rows = """
     10 | 44 | 34 | Excellent | 92 | Granite | West
     44 | 151 | 107 | Poor | 45 | Granite | West; East
     151 | 190 | 39 | Good | 78 | Granite | -
-
-    Class | Length
-    Very poor | 0
-    Poor | 107
-    Fair | 0
-    Good | 39
-    Excellent | 34
-    Unknown | 0
-    Open air | 0
-
     """
-  expect_schedule(text, schedule, options: " --shortest 10")
+  expect_schedule(west_and_east, rows, options: " --shortest 10")
 }
 
 test "folded rows still list their formations" with scenarios {
@@ -427,22 +371,11 @@ test "folded rows still list their formations" with scenarios {
     run 26 50 60
     tunnel 2 10 91 70 61
     """
-  schedule = """
-    From | To | Length | Class | Lowest RQD | Formations | Faults
+  rows = """
     10 | 44 | 34 | Poor | 30 | Shale; Limestone | -
     44 | 70 | 26 | Fair | 60 | Limestone; Sandstone | -
-
-    Class | Length
-    Very poor | 0
-    Poor | 34
-    Fair | 26
-    Good | 0
-    Excellent | 0
-    Unknown | 0
-    Open air | 0
-
     """
-  expect_schedule(text, schedule, options: " --shortest 10")
+  expect_schedule(text, rows, options: " --shortest 10")
 }
 
 test "a short stretch at the end goes into its only neighbor" with scenarios {
@@ -458,22 +391,11 @@ test "a short stretch at the end goes into its only neighbor" with scenarios {
     run 0 40 89
     tunnel 5 0 70 78.5 70
     """
-  schedule = """
-    From | To | Length | Class | Lowest RQD | Formations | Faults
+  rows = """
     0 | 60 | 60 | Poor | 30 | Granite | -
     60 | 78.5 | 18.5 | Fair | 50 | Granite | -
-
-    Class | Length
-    Very poor | 0
-    Poor | 60
-    Fair | 18.5
-    Good | 0
-    Excellent | 0
-    Unknown | 0
-    Open air | 0
-
     """
-  expect_schedule(text, schedule, options: " --shortest 15")
+  expect_schedule(text, rows, options: " --shortest 15")
 }
 
 test "open air isn't folded, and isn't a neighbor" with scenarios {
@@ -489,23 +411,12 @@ test "open air isn't folded, and isn't a neighbor" with scenarios {
     run 0 40 80
     tunnel 2 44 80 80 80
     """
-  schedule = """
-    From | To | Length | Class | Lowest RQD | Formations | Faults
+  rows = """
     44 | 48 | 4 | Good | 80 | Granite | -
     48 | 50 | 2 | Open air | - | - | -
     50 | 80 | 30 | Unknown | 80 | Granite | -
-
-    Class | Length
-    Very poor | 0
-    Poor | 0
-    Fair | 0
-    Good | 4
-    Excellent | 0
-    Unknown | 30
-    Open air | 2
-
     """
-  expect_schedule(text, schedule, options: " --shortest 10", stderr: runs_off)
+  expect_schedule(text, rows, options: " --shortest 10", stderr: runs_off)
 }
 
 test "--shortest needs --schedule and a whole number from 1 to 1000" with scenarios {
@@ -543,23 +454,12 @@ test "a crushed seam keeps its row, however short it is" with scenarios {
     run 21 50 80
     """
   text = "borehole A 0 100\n{log}\nborehole B 40 100\n{log}\ntunnel 2 0 95 40 55"
-  schedule = """
-    From | To | Length | Class | Lowest RQD | Formations | Faults
+  rows = """
     0 | 15 | 15 | Good | 80 | Granite | -
     15 | 18 | 3 | Very poor | 5 | Granite; Gouge | -
     18 | 40 | 22 | Good | 80 | Granite | -
-
-    Class | Length
-    Very poor | 3
-    Poor | 0
-    Fair | 0
-    Good | 37
-    Excellent | 0
-    Unknown | 0
-    Open air | 0
-
     """
-  expect_schedule(text, schedule, options: " --shortest 10 --width 800 --height 500")
+  expect_schedule(text, rows, options: " --shortest 10 --width 800 --height 500")
 }
 
 // Very poor rock down to 24 m, in a granite whose runs are clear of 5 to 5.1 m and 50 to 50.1 m.
@@ -571,23 +471,6 @@ const runs_around_gaps = """
   run 28 50 95
   run 50.1 60 95
   """
-
-fn all_very_poor(formation: Str) -> Text {
-  """
-    From | To | Length | Class | Lowest RQD | Formations | Faults
-    0 | 100 | 100 | Very poor | 20 | {formation} | -
-
-    Class | Length
-    Very poor | 100
-    Poor | 0
-    Fair | 0
-    Good | 0
-    Excellent | 0
-    Unknown | 0
-    Open air | 0
-
-    """
-}
 
 test "a gap in one log isn't joined to a gap in the other" with scenarios {
   text = """
@@ -603,7 +486,7 @@ test "a gap in one log isn't joined to a gap in the other" with scenarios {
     {runs_around_gaps}
     tunnel 4 0 82 100 82
     """
-  expect_schedule(text, all_very_poor("Granite"))
+  expect_schedule(text, "0 | 100 | 100 | Very poor | 20 | Granite | -")
 }
 
 test "a gap in one log isn't joined to a thin bed in the other" with scenarios {
@@ -629,25 +512,14 @@ test "a gap in one log isn't joined to a thin bed in the other" with scenarios {
     run 60.02 70 95
     tunnel 4 0 68 100 68
     """
-  schedule = """
-    From | To | Length | Class | Lowest RQD | Formations | Faults
+  rows = """
     0 | 23 | 23 | Excellent | 90 | Granite | -
     23 | 31 | 8 | Good | 75 | Granite | -
     31 | 44 | 13 | Fair | 50 | Granite | -
     44 | 57 | 13 | Poor | 26 | Granite | -
     57 | 100 | 43 | Very poor | 20 | Granite | -
-
-    Class | Length
-    Very poor | 43
-    Poor | 13
-    Fair | 13
-    Good | 8
-    Excellent | 23
-    Unknown | 0
-    Open air | 0
-
     """
-  expect_schedule(text, schedule)
+  expect_schedule(text, rows)
 }
 
 test "two beds with different names aren't drawn as one seam" with scenarios {
@@ -674,7 +546,7 @@ test "two beds with different names aren't drawn as one seam" with scenarios {
     {runs}
     tunnel 4 0 82 100 82
     """
-  expect_schedule(text, all_very_poor("Sandstone"))
+  expect_schedule(text, "0 | 100 | 100 | Very poor | 20 | Sandstone | -")
 }
 
 test "two poor metres don't mark down the long rows beside them" with scenarios {
@@ -692,23 +564,12 @@ test "two poor metres don't mark down the long rows beside them" with scenarios 
     fault F2 451 100 451 60
     tunnel 8 0 70 900 70
     """
-  schedule = """
-    From | To | Length | Class | Lowest RQD | Formations | Faults
+  rows = """
     0 | 449 | 449 | Good | 80 | Granite | F1
     449 | 451 | 2 | Very poor | 10 | Granite | F1; F2
     451 | 900 | 449 | Good | 80 | Granite | F2
-
-    Class | Length
-    Very poor | 2
-    Poor | 0
-    Fair | 0
-    Good | 898
-    Excellent | 0
-    Unknown | 0
-    Open air | 0
-
     """
-  expect_schedule(text, schedule, options: " --shortest 500")
+  expect_schedule(text, rows, options: " --shortest 500")
 }
 
 test "one unknown metre takes in no more, and exactly half of a row is enough" with scenarios {
@@ -721,23 +582,12 @@ test "one unknown metre takes in no more, and exactly half of a row is enough" w
     run 0 40 100
     tunnel 4 -1 70 110 70
     """
-  schedule = """
-    From | To | Length | Class | Lowest RQD | Formations | Faults
+  rows = """
     -1 | 0 | 1 | Unknown | - | - | -
     0 | 10 | 10 | Poor | 45 | Granite | -
     10 | 110 | 100 | Fair | 50 | Granite | -
-
-    Class | Length
-    Very poor | 0
-    Poor | 10
-    Fair | 100
-    Good | 0
-    Excellent | 0
-    Unknown | 1
-    Open air | 0
-
     """
-  expect_schedule(text, schedule, options: " --shortest 100", stderr: runs_off)
+  expect_schedule(text, rows, options: " --shortest 100", stderr: runs_off)
 }
 
 test "ground that was marked down doesn't count toward a row's half" with scenarios {
@@ -753,22 +603,11 @@ test "ground that was marked down doesn't count toward a row's half" with scenar
     run 0 40 88
     tunnel 4 5 70 86 70
     """
-  schedule = """
-    From | To | Length | Class | Lowest RQD | Formations | Faults
+  rows = """
     5 | 60 | 55 | Fair | 65 | Granite | -
     60 | 86 | 26 | Good | 75 | Granite | -
-
-    Class | Length
-    Very poor | 0
-    Poor | 0
-    Fair | 55
-    Good | 26
-    Excellent | 0
-    Unknown | 0
-    Open air | 0
-
     """
-  expect_schedule(text, schedule, options: " --shortest 30")
+  expect_schedule(text, rows, options: " --shortest 30")
 }
 
 test "a pasted comment and Turkish capitals don't split a formation" with scenarios {
@@ -785,25 +624,14 @@ test "a pasted comment and Turkish capitals don't split a formation" with scenar
     run 18 30 95
     tunnel 4 0 80 100 80
     """
-  schedule = """
-    From | To | Length | Class | Lowest RQD | Formations | Faults
+  rows = """
     0 | 18 | 18 | Very poor | 10 | Granite; Kiltaşı | -
     18 | 47 | 29 | Poor | 25 | Granite; Kiltaşı | -
     47 | 76 | 29 | Fair | 50 | Granite; Kiltaşı | -
     76 | 94 | 18 | Good | 75 | Granite; Kiltaşı | -
     94 | 100 | 6 | Excellent | 90 | Granite; Kiltaşı | -
-
-    Class | Length
-    Very poor | 18
-    Poor | 29
-    Fair | 29
-    Good | 18
-    Excellent | 6
-    Unknown | 0
-    Open air | 0
-
     """
-  expect_schedule(text, schedule)
+  expect_schedule(text, rows)
 }
 
 test "of two lenses that run into each other, the higher passes over" with scenarios {
@@ -824,23 +652,12 @@ test "of two lenses that run into each other, the higher passes over" with scena
     run 18 40 60
     tunnel 1 0 85.9 100 85.9
     """
-  schedule = """
-    From | To | Length | Class | Lowest RQD | Formations | Faults
+  rows = """
     0 | 39 | 39 | Very poor | 10 | Coal | -
     39 | 51 | 12 | Very poor | 10 | Coal; Dolerite | -
     51 | 100 | 49 | Excellent | 95 | Dolerite | -
-
-    Class | Length
-    Very poor | 51
-    Poor | 0
-    Fair | 0
-    Good | 0
-    Excellent | 49
-    Unknown | 0
-    Open air | 0
-
     """
-  expect_schedule(text, schedule)
+  expect_schedule(text, rows)
 }
 
 test "a gap's hatching follows the bedding toward the next hole" with scenarios {
@@ -857,23 +674,12 @@ test "a gap's hatching follows the bedding toward the next hole" with scenarios 
     run 12 50 80
     tunnel 1 0 75.98 100 75.98
     """
-  schedule = """
-    From | To | Length | Class | Lowest RQD | Formations | Faults
+  rows = """
     0 | 20 | 20 | Good | 80 | Granite | -
     20 | 40 | 20 | Unknown | 80 | Granite | -
     40 | 100 | 60 | Good | 80 | Granite | -
-
-    Class | Length
-    Very poor | 0
-    Poor | 0
-    Fair | 0
-    Good | 80
-    Excellent | 0
-    Unknown | 20
-    Open air | 0
-
     """
-  expect_schedule(text, schedule)
+  expect_schedule(text, rows)
 }
 
 test "different beds between the same two formations each reach halfway" with scenarios {
@@ -892,22 +698,11 @@ test "different beds between the same two formations each reach halfway" with sc
     run 15 30 95
     tunnel 4 0 88 100 88
     """
-  schedule = """
-    From | To | Length | Class | Lowest RQD | Formations | Faults
+  rows = """
     0 | 50 | 50 | Poor | 49 | Shale | -
     50 | 100 | 50 | Good | 75 | Tuff | -
-
-    Class | Length
-    Very poor | 0
-    Poor | 50
-    Fair | 0
-    Good | 50
-    Excellent | 0
-    Unknown | 0
-    Open air | 0
-
     """
-  expect_schedule(text, schedule)
+  expect_schedule(text, rows)
 }
 
 test "a run that crosses a contact is warned of, and doesn't count" with scenarios {
@@ -926,26 +721,15 @@ test "a run that crosses a contact is warned of, and doesn't count" with scenari
     run 21.5 40 95
     tunnel 4 0 78 100 78
     """
-  schedule = """
-    From | To | Length | Class | Lowest RQD | Formations | Faults
+  rows = """
     0 | 100 | 100 | Fair | 60 | Shale; Granite | -
-
-    Class | Length
-    Very poor | 0
-    Poor | 0
-    Fair | 100
-    Good | 0
-    Excellent | 0
-    Unknown | 0
-    Open air | 0
-
     """
   warnings = ["A", "B"].map(hole => {
     "rqd-section: warning: {hole}, 18.5 to 21.5 m (RQD 5) isn't interpolated: "
       + "it isn't within one logged formation\n"
   })
 
-  expect_schedule(text, schedule, stderr: warnings.join(""))
+  expect_schedule(text, rows, stderr: warnings.join(""))
 }
 
 test "the ground between two faults is unknown if no hole enters it" with scenarios {
@@ -960,8 +744,7 @@ test "the ground between two faults is unknown if no hole enters it" with scenar
     run 0 40 25
     tunnel 4 0 70 100 70
     """
-  schedule = """
-    From | To | Length | Class | Lowest RQD | Formations | Faults
+  rows = """
     0 | 29 | 29 | Excellent | 90 | Granite | -
     29 | 30 | 1 | Excellent | 90 | Granite | F1
     30 | 31 | 1 | Unknown | - | - | F1
@@ -969,18 +752,8 @@ test "the ground between two faults is unknown if no hole enters it" with scenar
     59 | 60 | 1 | Unknown | - | - | F2
     60 | 61 | 1 | Poor | 25 | Granite | F2
     61 | 100 | 39 | Poor | 25 | Granite | -
-
-    Class | Length
-    Very poor | 0
-    Poor | 40
-    Fair | 0
-    Good | 0
-    Excellent | 30
-    Unknown | 30
-    Open air | 0
-
     """
-  expect_schedule(text, schedule)
+  expect_schedule(text, rows)
 }
 
 test "reads a file from Windows that is out of order, with odd spaces and comments" with scenarios {
@@ -996,21 +769,10 @@ test "reads a file from Windows that is out of order, with odd spaces and commen
     run 0 30 50
 
     """
-  schedule = """
-    From | To | Length | Class | Lowest RQD | Formations | Faults
+  rows = """
     0 | 100 | 100 | Fair | 50 | Red sandstone | -
-
-    Class | Length
-    Very poor | 0
-    Poor | 0
-    Fair | 100
-    Good | 0
-    Excellent | 0
-    Unknown | 0
-    Open air | 0
-
     """
-  expect_schedule(text.replace("\n", "\r\n"), schedule)
+  expect_schedule(text.replace("\n", "\r\n"), rows)
 }
 
 fn expect_refused(text: Str, problem: Str) {
