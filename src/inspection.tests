@@ -3,30 +3,35 @@
 import random
 import shading { Rgb, Vec2, srgb, vec2 }
 import ./canvas { Canvas, center_of }
+import ./drawing
 import ./labels
 import ./palette
 import ./section { Ground, Section }
-import ./sheet { Sheet }
+import ./sheet { Height, Sheet, Width }
 import ./site { Borehole, Fault, Formation, Point, Site }
 
 // `names` is a black picture with only the names on it, since those may cover anything.
 pub type Inspection {
   section: Section,
   pub readonly sheet: Sheet,
-  pixels: List<u8>,
+  pub readonly pixels: List<u8>,
   names: List<u8>,
   pub readonly top_left: Point,
   bottom_right: Point,
 }
 
-pub fn Inspection.new(take section: Section, sheet: Sheet, file: [u8]) -> Inspection {
-  header = "P6\n{sheet.width} {sheet.height}\n255\n"
+// Draws the site, and reads back the file that would be saved.
+pub fn Inspection.new(logged: Site, width: Width = 1600, height: Height = 1000) -> Inspection {
+  section = Section(logged)
+  sheet = Sheet(logged, width, height)
+  file = drawing.draw(section, sheet).to_ppm()
+  header = "P6\n{width} {height}\n255\n"
   pixels = copy file.strip_prefix(header) else panic("the header gives the size")
-  expect pixels.size == sheet.width * sheet.height * 3
+  expect pixels.size == width * height * 3
 
-  var only_names = Canvas(sheet.width, sheet.height, shading.black)
+  var only_names = Canvas(width, height, shading.black)
   labels.draw(edit only_names, section, sheet)
-  holes = section.cores.site.boreholes
+  holes = logged.boreholes
   var top_left = holes[0].point_at(0), bottom_right = holes[holes.size - 1].point_at(0)
   for hole in holes {
     top_left.elevation = max(top_left.elevation, hole.collar)
