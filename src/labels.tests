@@ -12,20 +12,27 @@ const two_beds = """
 
   """
 
+// A site, and the names that its picture has at the default size.
+type Labeled { model: Section, layout: Sheet, labels: List<Label> }
+
+fn Labeled.new(logs: Str) -> Labeled {
+  logged = site_file.parse(logs)
+  model = Section(logged)
+  layout = Sheet(logged, 1600, 1000)
+  Labeled { model, layout, labels: lay_out(model, layout) }
+}
+
 // Checks that no two names overlap, and that each formation's name is over that formation.
 fn names_on(logs: Str) -> List<Text> {
-  logged = site_file.parse(logs)
-  layout = Sheet(logged, 1600, 1000)
-  model = Section(logged)
-  placed = lay_out(model, layout)
-  for i, label in placed {
-    expect label.is_clear_of(placed[..i])
-    if logged.formation_names.find(label.text) is some(formation) {
+  Labeled { model, layout, labels } = Labeled(logs)
+  for i, label in labels {
+    expect label.is_clear_of(labels[..i])
+    if model.cores.site.formation_names.find(label.text) is some(formation) {
       expect linework.formation_under(model, layout, label.at) == Formation(formation)
     }
   }
 
-  placed.map(label => label.text).sorted()
+  labels.map(label => label.text).sorted()
 }
 
 test "each formation is named on each side of a fault" {
@@ -40,11 +47,6 @@ test "close boreholes and a thin bed still get their names" {
     == ["A", "B", "Basalt", "C", "Peat", "Tuff"]
 }
 
-fn labels_on(logs: Str) -> List<Label> {
-  logged = site_file.parse(logs)
-  lay_out(Section(logged), Sheet(logged, 1600, 1000))
-}
-
 test "two close faults have their names in the order of their lines" {
   upper = "fault Upper 0 70 400 75\n"
   lower = "fault Lower 0 68.5 400 73.5\n"
@@ -56,7 +58,7 @@ test "two close faults have their names in the order of their lines" {
     borehole B 400 100
     formation 0 60 Granite
     """
-  from_the_top = labels_on(each(upper + lower, lower + upper) + holes)
+  from_the_top = Labeled(each(upper + lower, lower + upper) + holes).labels
     .filter(label => label.color == Line.fault.color)
     .sorted_by(label => label.at.y)
   expect from_the_top.map(label => label.text) == ["Upper", "Lower"]
@@ -93,7 +95,7 @@ test "of two faults' names that are one over the other, the upper is the upper l
   var stacked = 0
   for seed in 0..200 {
     (logs, names) = close_faults(u64(seed))
-    placed = labels_on(logs)
+    placed = Labeled(logs).labels
     boxes = names.filter_map(name => placed.first_where(label => label.text == name)?.box())
     for at, lower in boxes {
       for upper in boxes[..at] {
@@ -109,7 +111,7 @@ test "of two faults' names that are one over the other, the upper is the upper l
 
 test "a stack stops inside the frame, and only the names that don't fit there overlap" {
   faults = List.filled_by(40, at => "fault F{at} 0 70.{at.zero_pad(2)} 1 70.{at.zero_pad(2)}\n")
-  names = labels_on(two_beds + faults.reversed().join(""))
+  names = Labeled(two_beds + faults.reversed().join("")).labels
     .filter(label => label.color == Line.fault.color)
   expect names.map(label => label.text) == List.filled_by(40, at => "F{at}")
   expect names.all(label => label.box().top > 80)
