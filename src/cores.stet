@@ -85,7 +85,7 @@ pub proof fn core_with_no_fault_in_the_way_is_valid(
 }
 
 // One formation within one fault block.
-data Domain { formation: Formation, block: Block }
+pub data Domain { formation: Formation, block: Block }
 
 // A site with each hole's runs grouped by domain. Those in no one domain are kept under none.
 pub type Cores { pub readonly site: Site, groups: List<Map<Domain?, List<Run>>> }

@@ -1,5 +1,5 @@
 import random
-import ./site { metres_text }
+import ./site { Formation, metres_text }
 import ./site_file
 
 const two_beds = """
