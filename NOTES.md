@@ -33,7 +33,8 @@ None.
 - A space is anything that Unicode calls white space, which a zero-width one isn't. Away from a #
   and outside a formation's name, only ASCII spaces divide words, since another may be in a number.
 - Formation names that differ only in the kind or number of spaces between their words are one
-  formation, and the schedule prints one plain space there.
+  formation, and the schedule prints one plain space there. A name that is nothing but spaces from
+  outside ASCII is read as an empty name, and isn't refused.
 - A word that begins with # starts a comment. After a title or a formation's name, that # needs a
   space after it, so `Seam #2` is refused, since it could be either. `Seam 2` and `Seam#2` are names.
 - Two intervals of one formation that touch are one interval.

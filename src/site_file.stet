@@ -36,8 +36,7 @@ pub fn parse(text: Str) -> Site {
 }
 
 fn Draft.add_line(edit self, line: Str) {
-  plain = with_plain_spaces_around_hashes(line)
-  words = words_before_comment(plain)
+  words = words_of(line)
   if words.is_empty() { return }
 
   match words[0] {
@@ -52,24 +51,37 @@ fn Draft.add_line(edit self, line: Str) {
   }
 }
 
-// Other kinds of space are left alone elsewhere, since a no-break one may be inside a number.
-fn with_plain_spaces_around_hashes(line: Str) -> Text {
-  var plain = "", rest = line
-  while rest.cut('#') is (before, some(after)) {
-    (text, space_before) = unicode.split_suffix_where(before, c => c.is_space())
-    (space_after, more) = unicode.split_prefix_where(after, c => c.is_space())
-    plain.add(text)
-    plain.add(if space_before.is_empty() { "#" } else { " #" })
-    if not space_after.is_empty() { plain.add(" ") }
-    rest = more
+// The words of a line, without its comment. Nothing else decides what a space is.
+//
+// An ASCII space always divides words. Any other Unicode space does so only beside a # or in a
+// formation's name, since elsewhere a no-break one may be inside a number.
+fn words_of(line: Str) -> List<Str> {
+  // The line is cut at each run of spaces beside a #, and `unsplit` is what follows the last cut.
+  var words = List<Str>(), unsplit = line, rest = line
+  has_hash = line.has('#')
+  while has_hash and not rest.is_empty() {
+    (text, after_text) = unicode.split_prefix_where(rest, c => not c.is_space())
+    rest = unicode.split_prefix_where(after_text, c => c.is_space()).1
+    if text.ends_with("#") or rest.starts_with("#") {
+      for word in unsplit.first_bytes(unsplit.size - after_text.size).words() { words.push(word) }
+      unsplit = rest
+    }
   }
 
-  plain + rest
+  for word in unsplit.words() { words.push(word) }
+  drop_comment(edit words)
+
+  // A formation's name is divided last, so one that is only a no-break space is empty, not missing.
+  if words is ["formation", _, _, _, ..] {
+    for word in words.split_off(3) { words.append(unicode.words(word)) }
+    if words.size == 3 { words.push("") }
+  }
+
+  words
 }
 
-fn words_before_comment(line: Str) -> List<Str> {
-  var words = line.words().list()
-  at = words.find_where(word => word.starts_with("#")) else return words
+fn drop_comment(edit words: List<Str>) {
+  at = words.find_where(word => word.starts_with("#")) else return
 
   // These lines end in any number of words, so nothing else would show that some were lost.
   if words[0] is "title" | "formation" and words[at].bytes.any(byte => byte != '#') {
@@ -79,7 +91,6 @@ fn words_before_comment(line: Str) -> List<Str> {
   }
 
   words.truncate(at)
-  words
 }
 
 fn Draft.set_title(edit self, words: [Str]) {
@@ -102,9 +113,7 @@ fn Draft.add_borehole(edit self, words: [Str]) {
 fn Draft.add_interval(edit self, words: [Str]) {
   [top, bottom, _, ..] = words else refuse("expected: formation FROM TO NAME")
   span = parse_span(top, bottom)
-
-  // The line was split only at plain spaces, since a no-break one may be inside a number.
-  formation = @formation_named(unicode.words(words[2..].join(" ")).join(" "))
+  formation = @formation_named(words[2..].join(" "))
   edit hole = @boreholes.last() else refuse("a formation has to come after its borehole")
   if hole.intervals.first_where(other => other.span.overlaps(span)) is some(other) {
     refuse("this overlaps the formation from {other.span.text()}")

@@ -246,6 +246,18 @@ test "names that differ only in their spaces are one formation" {
   expect parse(logs).formation_names == ["Shale", "Red sandstone"]
 }
 
+test "away from a # and outside a formation's name, only an ASCII space divides words" {
+  expect problem_in(two_holes + "formation 20 1\u{a0}030 Tuff")?.message
+    == "expected metres, to at most 3 decimals, but found 1\u{a0}030"
+  expect parse(two_holes + "title North\u{a0}portal\tA").title == "North\u{a0}portal A"
+}
+
+test "a name that is only a no-break space is empty, unless that space is beside a #" {
+  expect parse(two_holes + "formation 20 30 \u{a0}").formation_names == ["Shale", ""]
+  expect problem_in(two_holes + "formation 20 30 \u{a0}# lost")?.message
+    == "expected: formation FROM TO NAME"
+}
+
 fn outcome_of(text: Str) -> (Site?, InvalidSite?) {
   parsed = parse(text) catch e { return (none, e) }
   (parsed, none)
