@@ -1,5 +1,5 @@
 // Says what is at each point of the section.
-part proofs/section
+part proofs/at_a_hole, proofs/one_rock
 
 import ./blocks { Block, is_inside, is_stretch, side_at }
 import ./column { Column, are_one_rock }
@@ -269,139 +269,4 @@ fn estimate(cores: Cores, panel: Size, placement: Placement, point: Point) -> Es
   )
   if sources.is_empty() { return none }
   Estimate { rqd: weighting.weighted_mean(sources), sources }
-}
-
-// At a borehole, the section has the logged formation. Only a point on a fault is left out.
-pub proof fn a_hole_has_its_logged_formation(
-  section: Section,
-  at: Size,
-  depth: Depth,
-  formation: Formation,
-) {
-  spec logs = section.cores.site
-
-  require at < logs.boreholes.size
-
-  spec hole = logs.boreholes[at]
-  spec point = hole.point_at(depth)
-
-  require is_logged(hole.intervals, depth, formation)
-  require every fault in logs.faults { blocks.offset(fault, point) != 0 }
-
-  claim section.ground_at(point) is :known(drawn, _) and drawn == formation
-
-  placed_at_a_hole(section, at, depth, formation)
-}
-
-// At the middle of a run that is valid there, the section has that run's RQD.
-pub proof fn a_run_has_its_logged_rqd(section: Section, at: Size, run: Run, formation: Formation) {
-  spec logs = section.cores.site
-
-  require at < logs.boreholes.size
-
-  spec hole = logs.boreholes[at]
-  spec point = hole.point_at(run.span.middle())
-
-  require hole.runs.has(run), is_valid_source(logs.faults, hole, run, formation, point)
-
-  claim section.ground_at(point) is :known(_, some(found)) and found.rqd == run.rqd
-
-  spec middle = run.span.middle()
-  spec runs = section.cores.valid_runs(at, formation, point)
-  placed_at_a_hole(section, at, middle, formation)
-  prove runs.has(run)
-  prove section.ground_at(point) is :known(_, some(_))
-  if section.ground_at(point) is :known(_, some(found)) {
-    prove weighting.are_nearest(found.sources, runs, middle)
-    a_run_is_nearest_to_its_middle(found.sources, runs, run)
-  }
-}
-
-// The hole's collar is on the point's side of every fault, and it logged no other formation there.
-spec fn begins_in_one_rock(faults: [Fault], hole: Borehole, rock: Formation, point: Point) -> Bool {
-  collar = hole.point_at(0)
-  hole.depth() > 0
-    and (every fault in faults {
-      blocks.side_of(fault, collar, collar) == blocks.side_of(fault, point, point)
-    })
-    and every depth: Depth, other: Formation {
-      if is_logged_at(faults, hole, depth, other, point) { other == rock }
-    }
-}
-
-// In whole millimetres, rounded down.
-spec fn depth_below_surface(left: Borehole, right: Borehole, point: Point) -> Int {
-  width = right.chainage - left.chainage
-  rise = (right.collar - left.collar) * (point.chainage - left.chainage)
-  left.collar - point.elevation + if width > 0 { rise.floor_div(width) } else { 0 }
-}
-
-// Where both holes begin in one rock, a point draws on each at its own depth below the surface.
-pub proof fn one_rock_follows_the_surface(
-  section: Section,
-  panel: Size,
-  rock: Formation,
-  point: Point,
-) {
-  spec logs = section.cores.site
-
-  require panel < logs.boreholes.size - 1, panel_at(logs.boreholes, point.chainage) == panel
-
-  spec left = logs.boreholes[panel]
-  spec right = logs.boreholes[panel + 1]
-  spec depth = depth_below_surface(left, right, point)
-
-  require begins_in_one_rock(logs.faults, left, rock, point)
-  require begins_in_one_rock(logs.faults, right, rock, point)
-
-  claim if section.ground_at(point) is :known(_, some(found)) {
-    is_interpolated(
-      section.cores,
-      panel,
-      Placement { formation: rock, bedding: Tie { left: depth, right: depth } },
-      point,
-      found,
-    )
-  }
-
-  placed_in_one_rock(section, panel, rock, point)
-}
-
-// The hole logged this rock from its collar to its end, all on the point's side of every fault.
-spec fn is_all_one_rock(faults: [Fault], hole: Borehole, rock: Formation, point: Point) -> Bool {
-  hole.depth() > 0 and every depth in 0..hole.depth() {
-    is_logged(hole.intervals, depth, rock) and every fault in faults {
-      blocks.offset(fault, point) != 0
-        and blocks.side_of(fault, hole.point_at(depth), hole.point_at(depth))
-          == blocks.side_of(fault, point, point)
-    }
-  }
-}
-
-// Between two such holes, all the drilled ground has an RQD, so long as either has a valid run.
-pub proof fn one_rock_is_never_hatched(
-  section: Section,
-  panel: Size,
-  rock: Formation,
-  point: Point,
-) {
-  spec logs = section.cores.site
-
-  require panel < logs.boreholes.size - 1, panel_at(logs.boreholes, point.chainage) == panel
-
-  spec left = logs.boreholes[panel]
-  spec right = logs.boreholes[panel + 1]
-
-  require level_of(left, right, point) is :drilled
-  require is_all_one_rock(logs.faults, left, rock, point)
-  require is_all_one_rock(logs.faults, right, rock, point)
-  require not (has_no_source(logs, panel, rock, point)
-    and has_no_source(logs, panel + 1, rock, point))
-
-  claim section.ground_at(point) is :known(drawn, some(_)) and drawn == rock
-
-  all_one_rock_begins_in_it(logs.faults, left, rock, point)
-  all_one_rock_begins_in_it(logs.faults, right, rock, point)  // So the rule above applies.
-  placed_in_one_rock(section, panel, rock, point)
-  drilled_ground_is_above_an_end(left, right, point)
 }
