@@ -24,75 +24,6 @@ pub type Section { pub readonly cores: Cores, panels: List<Map<Block, Correlatio
     is_correlated(@cores.site.faults, @cores.site.boreholes[i], @cores.site.boreholes[i + 1], panel)
   }
 
-spec fn is_correlated(
-  faults: [Fault],
-  left: Borehole,
-  right: Borehole,
-  panel: Map<Block, Correlation>,
-) -> Bool {
-  every block: Block {
-    if panel.get(block) is some(found) {
-      is_column(faults, left, block, found.left)
-        and is_column(faults, right, block, found.right)
-        and (if are_one_rock(found.left, found.right) { found.follows_surface() })
-    } else {
-      is_stretch(faults, left, block, none) and is_stretch(faults, right, block, none)
-    }
-  }
-}
-
-spec fn is_column(faults: [Fault], hole: Borehole, block: Block, column: Column) -> Bool {
-  column.is_part_of(hole) and is_stretch(faults, hole, block, column.stretch)
-}
-
-pub fn Section.new(take site: Site) -> Section {
-  claim result.cores.site == old site
-
-  holes = site.boreholes
-  panels = List.filled_by(holes.size - 1, i => correlate(site.faults, holes[i], holes[i + 1]))
-  Section { cores: Cores(site), panels }
-}
-
-fn correlate(faults: [Fault], left: Borehole, right: Borehole) -> Map<Block, Correlation> {
-  claim is_correlated(faults, left, right, result)
-
-  in_left = blocks.stretches(faults, left)
-  in_right = blocks.stretches(faults, right)
-  var panel = Map<Block, Correlation>()
-  entered = Set.of(in_left.keys() + in_right.keys()).keys()
-  for at, block in entered {
-    invariant every done in entered[..at] { panel.has(done) }
-    invariant every done, found in panel {
-      is_column(faults, left, done, found.left)
-        and is_column(faults, right, done, found.right)
-        and (if are_one_rock(found.left, found.right) { found.follows_surface() })
-    }
-
-    panel[block] = Correlation(Column(left, in_left.get(block)), Column(right, in_right.get(block)))
-  }
-
-  panel
-}
-
-// Lines across the panel along which there may be a contact. One may run on past its own block.
-pub fn Section.logged_edges(self, panel: Size) -> Set<Tie> {
-  var lines = Set<Tie>()
-  for _, correlation in @panels[panel] { lines.extend(correlation.logged_edges()) }
-  lines
-}
-
-// The position of the borehole on the left of the panel that has this chainage.
-pub fn panel_at(holes: Boreholes, chainage: Int) -> Size? {
-  claim (result is not none) == (holes[0].chainage <= chainage <= holes[holes.size - 1].chainage)
-  claim if result is some(panel) {
-    panel < holes.size - 1 and holes[panel].chainage <= chainage <= holes[panel + 1].chainage
-  }
-
-  if chainage == holes[holes.size - 1].chainage { return holes.size - 2 }
-  passed = holes.partition_point(hole => hole.chainage <= chainage)
-  if 0 < passed < holes.size { passed - 1 } else { none }
-}
-
 pub fn Section.ground_at(self, point: Point) -> Ground {
   spec site = @cores.site
   claim if result is :known(formation, some(found)) { is_sound(site, formation, point, found) }
@@ -138,10 +69,131 @@ pub fn Section.ground_at(self, point: Point) -> Ground {
   :known(placement.formation, estimate(@cores, panel, placement, point))
 }
 
+// The position of the borehole on the left of the panel that has this chainage.
+pub fn panel_at(holes: Boreholes, chainage: Int) -> Size? {
+  claim (result is not none) == (holes[0].chainage <= chainage <= holes[holes.size - 1].chainage)
+  claim if result is some(panel) {
+    panel < holes.size - 1 and holes[panel].chainage <= chainage <= holes[panel + 1].chainage
+  }
+
+  if chainage == holes[holes.size - 1].chainage { return holes.size - 2 }
+  passed = holes.partition_point(hole => hole.chainage <= chainage)
+  if 0 < passed < holes.size { passed - 1 } else { none }
+}
+
 fn is_above_line(left: Point, right: Point, point: Point) -> Bool {
   width = right.chainage - left.chainage
   along = point.chainage - left.chainage
   point.elevation * width > blend(left.elevation, right.elevation, along, width)
+}
+
+fn Section.place(self, panel: Size, point: Point) -> Placement? {
+  require panel < @panels.size
+  spec faults = @cores.site.faults
+  spec left = @cores.site.boreholes[panel]
+  spec right = @cores.site.boreholes[panel + 1]
+  claim if result is some(placed) {
+    is_logged_at(faults, left, placed.bedding.left, placed.formation, point)
+      or is_logged_at(faults, right, placed.bedding.right, placed.formation, point)
+  }
+
+  // A point that isn't on a fault is placed by its block's correlation, if either hole enters that.
+  claim if blocks.block_at(faults, point) is some(block) {
+    match @panels[panel].get(block) {
+      some(found) => result == found.place(point)
+      none => result is none
+    }
+  }
+
+  block = try blocks.block_at(@cores.site.faults, point)
+  (try @panels[panel].get(block)).place(point)
+}
+
+fn estimate(cores: Cores, panel: Size, placement: Placement, point: Point) -> Estimate? {
+  require panel < cores.site.boreholes.size - 1
+  claim if result is some(found) { is_sound(cores.site, placement.formation, point, found) }
+  claim if result is some(found) { is_interpolated(cores, panel, placement, point, found) }
+  claim if result is none {
+    has_no_source(cores.site, panel, placement.formation, point)
+      and has_no_source(cores.site, panel + 1, placement.formation, point)
+  }
+
+  left_runs = cores.valid_runs(panel, placement.formation, point)
+  right_runs = cores.valid_runs(panel + 1, placement.formation, point)
+  sources = weighting.across(
+    weighting.down_hole(panel, left_runs, placement.bedding.left),
+    weighting.down_hole(panel + 1, right_runs, placement.bedding.right),
+    point.chainage - cores.site.boreholes[panel].chainage,
+    cores.site.boreholes[panel + 1].chainage - point.chainage,
+  )
+  if sources.is_empty() { return none }
+  Estimate { rqd: weighting.weighted_mean(sources), sources }
+}
+
+// Lines across the panel along which there may be a contact. One may run on past its own block.
+pub fn Section.logged_edges(self, panel: Size) -> Set<Tie> {
+  var lines = Set<Tie>()
+  for _, correlation in @panels[panel] { lines.extend(correlation.logged_edges()) }
+  lines
+}
+
+pub fn Section.new(take site: Site) -> Section {
+  claim result.cores.site == old site
+
+  holes = site.boreholes
+  panels = List.filled_by(holes.size - 1, i => correlate(site.faults, holes[i], holes[i + 1]))
+  Section { cores: Cores(site), panels }
+}
+
+fn correlate(faults: [Fault], left: Borehole, right: Borehole) -> Map<Block, Correlation> {
+  claim is_correlated(faults, left, right, result)
+
+  in_left = blocks.stretches(faults, left)
+  in_right = blocks.stretches(faults, right)
+  entered = Set.of(in_left.keys() + in_right.keys()).keys()
+
+  // Map.of would make the same map, but the claim couldn't be proved. Column.new has a guard, so
+  // inside a closure the prover doesn't know that it returns.
+  var panel = Map<Block, Correlation>()
+  for at, block in entered {
+    invariant every done in entered[..at] { panel.has(done) }
+    invariant every done, found in panel { is_correlation_of(faults, left, right, done, found) }
+
+    panel[block] = Correlation(Column(left, in_left.get(block)), Column(right, in_right.get(block)))
+  }
+
+  panel
+}
+
+spec fn is_correlated(
+  faults: [Fault],
+  left: Borehole,
+  right: Borehole,
+  panel: Map<Block, Correlation>,
+) -> Bool {
+  every block: Block {
+    if panel.get(block) is some(found) {
+      is_correlation_of(faults, left, right, block, found)
+    } else {
+      is_stretch(faults, left, block, none) and is_stretch(faults, right, block, none)
+    }
+  }
+}
+
+spec fn is_correlation_of(
+  faults: [Fault],
+  left: Borehole,
+  right: Borehole,
+  block: Block,
+  found: Correlation,
+) -> Bool {
+  is_column(faults, left, block, found.left)
+    and is_column(faults, right, block, found.right)
+    and (if are_one_rock(found.left, found.right) { found.follows_surface() })
+}
+
+spec fn is_column(faults: [Fault], hole: Borehole, block: Block, column: Column) -> Bool {
+  column.is_part_of(hole) and is_stretch(faults, hole, block, column.stretch)
 }
 
 pub type Level = above_ground | drilled | below_holes
@@ -186,28 +238,6 @@ spec fn is_logged_at(
   }
 }
 
-fn Section.place(self, panel: Size, point: Point) -> Placement? {
-  require panel < @panels.size
-  spec faults = @cores.site.faults
-  spec left = @cores.site.boreholes[panel]
-  spec right = @cores.site.boreholes[panel + 1]
-  claim if result is some(placed) {
-    is_logged_at(faults, left, placed.bedding.left, placed.formation, point)
-      or is_logged_at(faults, right, placed.bedding.right, placed.formation, point)
-  }
-
-  // A point that isn't on a fault is placed by its block's correlation, if either hole enters that.
-  claim if blocks.block_at(faults, point) is some(block) {
-    match @panels[panel].get(block) {
-      some(found) => result == found.place(point)
-      none => result is none
-    }
-  }
-
-  block = try blocks.block_at(@cores.site.faults, point)
-  (try @panels[panel].get(block)).place(point)
-}
-
 // The value is the mean of logged runs that are valid for the point, and is within their range.
 pub spec fn is_sound(site: Site, formation: Formation, point: Point, found: Estimate) -> Bool {
   (every source in found.sources {
@@ -248,25 +278,4 @@ spec fn is_interpolated(
         distance: cores.site.boreholes[panel + 1].chainage - point.chainage,
       },
     )
-}
-
-fn estimate(cores: Cores, panel: Size, placement: Placement, point: Point) -> Estimate? {
-  require panel < cores.site.boreholes.size - 1
-  claim if result is some(found) { is_sound(cores.site, placement.formation, point, found) }
-  claim if result is some(found) { is_interpolated(cores, panel, placement, point, found) }
-  claim if result is none {
-    has_no_source(cores.site, panel, placement.formation, point)
-      and has_no_source(cores.site, panel + 1, placement.formation, point)
-  }
-
-  left_runs = cores.valid_runs(panel, placement.formation, point)
-  right_runs = cores.valid_runs(panel + 1, placement.formation, point)
-  sources = weighting.across(
-    weighting.down_hole(panel, left_runs, placement.bedding.left),
-    weighting.down_hole(panel + 1, right_runs, placement.bedding.right),
-    point.chainage - cores.site.boreholes[panel].chainage,
-    cores.site.boreholes[panel + 1].chainage - point.chainage,
-  )
-  if sources.is_empty() { return none }
-  Estimate { rqd: weighting.weighted_mean(sources), sources }
 }
