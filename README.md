@@ -1,33 +1,54 @@
 # rqd-section
 
-Draws a section between boreholes as a PPM image, with depth running down. The ground is colored by
-rock mass class, contacts and faults are drawn as lines, and ground with no valid source is hatched.
-RQD is interpolated only within one formation, and never across a fault. It can also draw a tunnel,
-and print how many metres of it lie in each class, and where.
+rqd-section draws the ground between boreholes, for an engineering geologist's tunnel design report.
+You give it each hole's formations, the rock quality designation (RQD) of each core run, and the
+faults. It saves a section as a PPM picture, with depth running down. The ground is colored by rock
+mass class, contacts and faults are drawn as lines, and ground with no valid source is hatched. RQD
+is interpolated only within one formation, and never across a fault. It can also draw a tunnel, and
+print a schedule of how many metres of it lie in each class, and where.
 
-Build it with `stet release -o out/rqd-section`, and then draw the example:
+Before you design from its answers, read [Limits that could mislead a design](#limits-that-could-mislead-a-design)
+and [What's proved, and what's only tested](#whats-proved-and-whats-only-tested).
 
-    out/rqd-section examples/kestrel-ridge.txt section.ppm
+## A first run
+
+From the top of this project, build the program, and run it on a small site:
+
+    stet release -o out/rqd-section
+    out/rqd-section examples/north-portal.txt section.ppm --schedule
+
+That saves section.ppm, which shows two boreholes, a fault between them and a tunnel as a blue
+outline. It then prints the tunnel's schedule, with tabs between the columns:
+
+    From  To  Length  Class      Lowest RQD  Formations  Faults
+    5     37  32      Poor       48          Sandstone   -
+    37    39  2       Very poor  21          Sandstone   F1
+    39    75  36      Very poor  21          Sandstone   -
+
+    Class      Length
+    Very poor  38
+    Poor       32
+    Fair       0
+    Good       0
+    Excellent  0
+    Unknown    0
+    Open air   0
+
+The picture is 1600 by 1000 unless you ask for another size, from 800 by 500 to 8000 by 8000. This
+draws a larger site, which has five holes and no tunnel, as a poster:
+
     out/rqd-section examples/kestrel-ridge.txt poster.ppm --width 3200 --height 2000
 
-The picture is 1600 by 1000 unless you ask for another size, from 800 by 500 to 8000 by 8000. The
-command exits with 1 for a mistake in the site file, 2 for a wrong option or a file that can't be
-read, and 3 if the picture couldn't be saved or the schedule couldn't be printed.
-
-Names are drawn on top of everything else, so on a crowded section a name can hide a run, or part of
-the tunnel's outline. A larger `--width` makes room.
-
-A fault that reaches the bottom of the section is named under the end of its line. Any other is
-named along its line, and such names are stacked in the order of their lines, whatever the file's
-order. Two faults that cross at their names have no order. **A stack stops at the top of the
-frame,** and any names that don't fit are printed over each other there. At the default size, about
-18 fit over a line that is halfway down, and 3 over one at the very top. A taller picture can make
-room.
+The command exits with 1 for a mistake in the site file, 2 for a wrong option or a file that can't
+be read, and 3 if the picture couldn't be saved or the schedule couldn't be printed.
 
 ## The site file
 
+This is examples/north-portal.txt:
+
     title North portal
     fault F1 35 103 50 60         # name, then two points on it as chainage and elevation
+    tunnel 3 5 92 40 93 75 93     # height, then points on the floor as chainage and elevation
 
     borehole BH1 0 100            # name, chainage along the section, elevation of its collar
       formation 0 3 Glacial till  # from and to, as depths below the collar, then the name
@@ -97,34 +118,16 @@ file's order and after any warnings about runs. It still saves the picture, and 
 
 ## The tunnel and its schedule
 
-A site file may have one tunnel, on a line anywhere in it:
-
-    tunnel 3 5 92 40 93 75 93     # height, then points on the floor as chainage and elevation
-
-The floor runs straight between two or more points, whose chainages have to rise and may span at
-most 100 km. The height is more than 0, and at most 30 m. The tunnel is drawn as a blue outline,
-behind the boreholes' columns. Any part past the outer holes, above the highest collar or below the
-lowest hole's end is left out of the picture, with this warning after all the others:
+A site file may have one tunnel, on a line anywhere in it. The floor runs straight between two or
+more points, whose chainages have to rise and may span at most 100 km. The height is more than 0,
+and at most 30 m. The tunnel is drawn as a blue outline, behind the boreholes' columns. Any part
+past the outer holes, above the highest collar or below the lowest hole's end is left out of the
+picture, with this warning after all the others:
 
     rqd-section: warning: the tunnel runs off the section, so not all of it is drawn
 
 With `--schedule`, the command prints the schedule on standard output once the picture is saved. A
 site with no tunnel is then a mistake. The columns have tabs between them, and an empty cell is `-`.
-This is the schedule of that tunnel in the site above:
-
-    From  To  Length  Class      Lowest RQD  Formations  Faults
-    5     37  32      Poor       48          Sandstone   -
-    37    39  2       Very poor  21          Sandstone   F1
-    39    75  36      Very poor  21          Sandstone   -
-
-    Class      Length
-    Very poor  38
-    Poor       32
-    Fair       0
-    Good       0
-    Excellent  0
-    Unknown    0
-    Open air   0
 
 The tunnel is cut into slices at every whole metre of chainage, and at each of the floor's points. A
 slice is judged on the vertical at its middle: at the floor, at every centimetre up from there, and
@@ -151,7 +154,7 @@ four cores.
 
 ### Folding short stretches
 
-    out/rqd-section site.txt section.ppm --schedule --shortest 10
+    out/rqd-section examples/north-portal.txt section.ppm --schedule --shortest 10
 
 `--shortest` takes a whole number of metres, from 1 to 1000, and needs `--schedule`. A stretch is
 short if its length is less than that. Until there's none left to fold:
@@ -170,7 +173,7 @@ A neighbor counts only if both of these are true:
 
 Open air is never folded, and isn't a neighbor. A short stretch stays as it is while no neighbor
 counts, and may be folded later, once one does. The totals are those of the printed rows, and the
-picture and the warnings don't change. The rows above become:
+picture and the warnings don't change. The example's rows become:
 
     From  To  Length  Class      Lowest RQD  Formations  Faults
     5     37  32      Poor       48          Sandstone   -
@@ -181,6 +184,18 @@ row. **So short rows may stay, and more of them stay at large values.** Two Good
 with 2 m of Very poor between them are still three rows at `--shortest 500`.
 
 NOTES.md has the finer rules.
+
+## Limits that could mislead a design
+
+Names are drawn on top of everything else, so on a crowded section a name can hide a run, or part of
+the tunnel's outline. A larger `--width` makes room.
+
+A fault that reaches the bottom of the section is named under the end of its line. Any other is
+named along its line, and such names are stacked in the order of their lines, whatever the file's
+order. Two faults that cross at their names have no order. **A stack stops at the top of the
+frame,** and any names that don't fit are printed over each other there. At the default size, about
+18 fit over a line that is halfway down, and 3 over one at the very top. A taller picture can make
+room.
 
 ## What's proved, and what's only tested
 

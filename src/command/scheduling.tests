@@ -27,6 +27,22 @@ test "prints the schedule, whatever the picture's size" with scenarios {
   expect_printed(level_tunnel, schedule, options: each("", " --width 800 --height 500"))
 }
 
+const example: [u8] = embed "../../examples/north-portal.txt"
+
+test "the first example prints the rows that README.md shows, folded and not" with scenarios {
+  rows = """
+    5 | 37 | 32 | Poor | 48 | Sandstone | -
+    37 | 39 | 2 | Very poor | 21 | Sandstone | F1
+    39 | 75 | 36 | Very poor | 21 | Sandstone | -
+    """
+  folded_rows = """
+    5 | 37 | 32 | Poor | 48 | Sandstone | -
+    37 | 75 | 38 | Very poor | 21 | Sandstone | F1
+    """
+  (options, expected) = each(("", rows), (" --shortest 10", folded_rows))
+  expect_schedule(example.utf8_lossy(), expected, options)
+}
+
 test "a seam that wasn't cored makes its stretch unknown" with scenarios {
   text = """
     borehole A 1000 100
