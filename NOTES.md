@@ -36,7 +36,7 @@ None.
   formation, and the schedule prints one plain space there. A name that is nothing but spaces from
   outside ASCII is read as an empty name, and isn't refused.
 - A word that begins with # starts a comment. After a title or a formation's name, that # needs a
-  space after it, so `Seam #2` is refused, since it could be either. `Seam 2` and `Seam#2` are names.
+  space after it. `Seam #2` is refused, since it could be either. `Seam 2` and `Seam#2` are names.
 - Two intervals of one formation that touch are one interval.
 - These are refused: formations or runs that overlap, two boreholes with one name or one chainage,
   two faults with one name, a second tunnel, a borehole with no formations, a chainage beyond
@@ -49,7 +49,6 @@ None.
   valid on its own side, and a hole whose collar is on one begins in the block below it.
 - Ground is unknown if neither neighboring hole enters its fault block, or if its bedding reaches
   neither hole's log within that block.
-- Where only one of the two holes enters a block, its beds run level.
 - A run has no limit of reach. It can color all of its formation, on its side of the faults, as far
   as the next borehole, even at depths that weren't cored.
 - Beds are matched in order, and of the ways that match the most, the one with the flattest contacts

@@ -7,8 +7,9 @@ mass class, contacts and faults are drawn as lines, and ground with no valid sou
 is interpolated only within one formation, and never across a fault. It can also draw a tunnel, and
 print a schedule of how many metres of it lie in each class, and where.
 
-Before you design from its answers, read [Limits that could mislead a design](#limits-that-could-mislead-a-design)
-and [What's proved, and what's only tested](#whats-proved-and-whats-only-tested).
+Before you design from its answers, read the last two sections:
+[Limits that could mislead a design](#limits-that-could-mislead-a-design) and
+[What's proved, and what's only tested](#whats-proved-and-whats-only-tested).
 
 ## A first run
 
@@ -62,6 +63,9 @@ This is examples/north-portal.txt:
       run 5 11 21
       run 11 17 93
 
+A chainage is a distance along the section, and a collar is the top of a borehole. A run is a length
+of core, and its RQD is the percentage of it that came out in sound pieces of 10 cm or more.
+
 Lengths are in metres, to at most three decimals. Boreholes are vertical, and there have to be at
 least two. If you have no elevations, give every collar 0, and a fault's depths as negative
 elevations. Where a borehole met a fault, make that one of the fault's two points. Put a space after
@@ -79,18 +83,15 @@ So 25, 50, 75 and 90 are each in the better class.
 
 ## How a point gets its color
 
-Within each fault block, the contacts of neighboring boreholes are joined by straight lines, which
-gives the point its formation. The bedding is then followed from the point to the borehole on each
-side. There the value is interpolated between the nearest valid runs above and below, and the two
-holes are weighted by nearness.
+The faults cut the section into blocks. Within each block, the contacts between formations in
+neighboring boreholes are joined by straight lines, which gives the point its formation. The bedding
+is then followed from the point to the borehole on each side. There the value is interpolated
+between the nearest valid runs above and below, and the two holes are weighted by nearness.
 
-Beds are joined by name, as many as can be, so beds that repeat may be joined wrongly. Giving them
-different names, such as `Upper shale` and `Lower shale`, settles it.
-
-A bed that only one hole met, inside a formation that both did, is a lens. It pinches out at the
-other hole, where the bedding through its middle arrives. If that is inside one of the other hole's
-lenses, the two would run into each other, and the logs can't settle it. Then **the lens whose
-middle is higher in the bedding passes over the other,** or on a tie the one from the lower
+Beds are joined by name, as many as can be. A bed that only one hole met, inside a formation that
+both did, is a lens. It pinches out at the other hole, where the bedding through its middle arrives.
+If that is inside one of the other hole's lenses, the two would run into each other. Then the lens
+whose middle is higher in the bedding passes over the other, or on a tie the one from the lower
 chainage. A lens that would have ended inside the other pinches out at its top or its bottom
 instead, so the two are never joined. Different beds that lie between the same two formations, and
 not inside one, aren't lenses. Each of those reaches halfway.
@@ -100,14 +101,19 @@ with the gap filled in, and its hatching follows that bedding toward the next ho
 
 Where two neighboring holes both begin in one fault block, and all that they logged in it is one
 formation, there's no contact to follow. The bedding there follows the surface, so a point draws on
-each hole at its own depth below the surface. **This is a guess at the ground.** It suits rock that
-has weathered from the top down, and may not suit level layers that a hillside cuts through. A gap
-in a log isn't another formation, and is still unknown ground. The guess isn't made for any other
-block, including one that a hole enters only below a fault.
+each hole at its own depth below the surface. This is called the guess for one rock. A gap in a log
+isn't another formation, and is still unknown ground. The guess isn't made for any other block,
+including one that a hole enters only below a fault.
 
 A run is valid if all of it is in the point's formation and on the point's side of every fault. So
 a run that crosses a contact or a fault colors no ground, and the command warns of it. It still
 shows in its borehole's column.
+
+## Faults
+
+A fault that reaches the bottom of the section is named under the end of its line. Any other is
+named along its line, and such names are stacked in the order of their lines, whatever the file's
+order.
 
 The section's ground lies between the outer holes, from the surface down to the level of the lowest
 hole's end, hatched or not. A fault misses the section if all of that ground is strictly on one side
@@ -129,11 +135,11 @@ picture, with this warning after all the others:
 With `--schedule`, the command prints the schedule on standard output once the picture is saved. A
 site with no tunnel is then a mistake. The columns have tabs between them, and an empty cell is `-`.
 
-The tunnel is cut into slices at every whole metre of chainage, and at each of the floor's points. A
-slice is judged on the vertical at its middle: at the floor, at every centimetre up from there, and
-at the crown. That chainage, and then the floor's elevation, are rounded down to the millimetre.
-**Anything thinner can be missed,** such as a seam under a centimetre thick, or a wedge of ground
-that lies between two slices' middles. The picture's size makes no difference.
+The schedule reads the ground, and not the boreholes' columns, and the picture's size makes no
+difference to it. The tunnel is cut into slices at every whole metre of chainage, and at each of the
+floor's points. A slice is judged on the vertical at its middle: at the floor, at every centimetre
+up from there, and at the crown. That chainage, and then the floor's elevation, are rounded down to
+the millimetre.
 
 - A slice whose middle is past the outer holes is `Unknown`, with no RQD or formations.
 - Otherwise, if all its points are above the surface, it's `Open air`.
@@ -145,9 +151,6 @@ A slice's formations are those of its points, hatched or not. Its faults are tho
 part of it, even a corner, though open air has none. Neighboring slices with the same class,
 formations and faults make one stretch. Its lowest RQD is the least at any of its points, even if
 it's `Unknown`. Names are spelled and ordered as the file first gives them.
-
-The schedule reads the ground, and not the boreholes' columns. So a run that colors no ground, such
-as one that crosses a fault, doesn't count, even if the tunnel passes through it.
 
 A tunnel that is 10 km long and 10 m high takes a few seconds. The largest takes about a minute on
 four cores.
@@ -180,22 +183,61 @@ picture and the warnings don't change. The example's rows become:
     37    75  38      Very poor  21          Sandstone   F1
 
 Folding never prints poor or unknown ground as better rock, and never marks down more than half of a
-row. **So short rows may stay, and more of them stay at large values.** Two Good lengths of 449 m
-with 2 m of Very poor between them are still three rows at `--shortest 500`.
+row.
 
 NOTES.md has the finer rules.
 
 ## Limits that could mislead a design
 
-Names are drawn on top of everything else, so on a crowded section a name can hide a run, or part of
-the tunnel's outline. A larger `--width` makes room.
+Each of these can give a wrong impression of the ground. Unless it says so, there's no warning.
 
-A fault that reaches the bottom of the section is named under the end of its line. Any other is
-named along its line, and such names are stacked in the order of their lines, whatever the file's
-order. Two faults that cross at their names have no order. **A stack stops at the top of the
-frame,** and any names that don't fit are printed over each other there. At the default size, about
-18 fit over a line that is halfway down, and 3 over one at the very top. A taller picture can make
-room.
+### In the site file
+- **A name that is spelled two ways is two formations.** `Mélange` and `MELANGE` are two, though the
+  picture letters them alike, and no RQD is interpolated from one to the other.
+- **A sliver of a bed beside a fault is joined like any other bed.** If a fault is given a
+  millimetre below a logged contact, that millimetre can tilt the contact across the whole block,
+  and turn Very poor rock into Excellent.
+
+### In the ground between the holes
+- **Beds that repeat may be joined wrongly.** Giving them different names, such as `Upper shale` and
+  `Lower shale`, settles it.
+- **Where two lenses would run into each other, the logs can't settle which passes over.** The
+  program's choice may be wrong.
+- **A lone hole's beds run level.** Where only one of two neighboring holes enters a fault block,
+  there's nothing to give a slope. So a fault on a hillside can turn soil into rock.
+- **That one rock follows the surface is a guess.** It suits rock that has weathered from the top
+  down, and may not suit level layers that a hillside cuts through.
+- **Topsoil in one hole turns off the guess for one rock,** as any second formation in the block
+  does. The bedding may then run level under a hillside, and shallow ground get a better class.
+- **A run has its own RQD only at its middle.** Above and below that, it's blended with the next
+  run. So a tunnel through a Very poor run can get a better class, even at the borehole.
+
+### In the schedule
+- **A run that colors no ground doesn't count,** even if the tunnel passes through it. That goes for
+  one that crosses a contact or a fault. The command warns of the run, but the schedule shows
+  nothing.
+- **Anything that lies between the points that are judged can be missed,** such as a seam under a
+  centimetre thick, or a wedge of ground between two slices' middles.
+- **A fault zone under a metre wide can be missed,** even with a borehole in it. The faults are
+  listed, but the class of the ground between them may not be.
+- **An upright fault at a half metre gives Unknown** for that metre, since all of the slice's points
+  are on the fault.
+- **A floor exactly at the holes' ends gives Unknown,** though the picture has the tunnel in colored
+  ground. A floor that is a millimetre higher gets its class.
+- **Folding can move Very poor ground into the Unknown total,** since Unknown counts as poorer. Take
+  the totals from a schedule without `--shortest` if you need all of each class.
+- **Short rows may stay after folding, and more of them stay at large values.** Two Good lengths of
+  449 m with 2 m of Very poor between them are still three rows at `--shortest 500`.
+
+### In the picture
+- **Names are drawn on top of everything else,** so on a crowded section a name can hide a run, or
+  part of the tunnel's outline. A larger `--width` makes room.
+- **A stack of faults' names stops at the top of the frame,** and any names that don't fit are
+  printed over each other there. At the default size, about 18 fit over a line that is halfway down,
+  and 3 over one at the very top. A taller picture can make room.
+- **Two faults that cross at their names have no order** in the stack.
+- **The picture replaces any file that is named for it, except the site file.** In a folder of two
+  sites, `rqd-section *.txt` replaces the second with a picture of the first.
 
 ## What's proved, and what's only tested
 
@@ -203,7 +245,7 @@ The *bedding* is the line that is followed from a point to the borehole on each 
 rock, **its slope is only tested.** If it's wrong, a point draws on the wrong depths, and poor rock
 can get a better class though every rule below holds.
 
-Proved, for every site and point:
+These rules are proved, for every site and every point:
 - **Classes.** Each RQD from 0 to 100 is in exactly one band and gets that band's class. A higher
   RQD never gets a poorer class. Ground is given a class if it has an RQD, and is marked for
   hatching if it hasn't.
@@ -254,35 +296,38 @@ The proofs don't cover reading the site file's text, writing the schedule's text
 pixels. Nor do they rule out a crash: outside the reader, an overflow or a bad index may be caught
 only at run time, and stop the command.
 
-Only tested:
-- Which beds are tied to which, that ties never cross, and where a bed pinches out. That sets the
-  bedding, and so where contacts run between the holes and which ground the bedding leaves unknown.
-  Where the holes have the same beds, made-up sites are compared with straight lines. The matching
-  of short logs is compared with every other way to match them. Level beds have to stay level when
-  one hole meets a lens.
-- That lenses with different names aren't joined. In 2,000 made-up pairs of holes, each lens has to
-  run as it does when it's the only one, or else pinch out at the edge of one that is in its way.
-- That a gap inside a formation doesn't move the bedding. 1,000 made-up sites, most of them faulted,
-  are compared with and without such gaps.
-- That one rock also follows the surface from a collar that is exactly on a fault, and that the
-  guess isn't made for any other block.
-- That each fault that misses gets its warning, in order, and isn't drawn, and that one with ground
-  on both sides is drawn.
-- That the site has what its file says, and which files are refused.
-- The picture. 27 made-up sites are drawn, at sizes from 800 by 500 to 8000 by 500 and 800 by 8000.
-  In each, 60,000 pixels are compared with their points' classes or hatching. The faults, the
-  surface, the columns, the scales and the legend's classes are read back too. Contacts are followed
-  all the way in the 8 layered sites, and are checked along 40 lines across every picture. In
-  those and in 12 crowded sites, each run has to show in its column, unless a poorer one is on top.
-  What is under a name isn't checked, and the shapes of the letters are taken as given.
-- The order of faults' names. In 200 made-up sites with up to eight close faults, stacked names have
-  to be clear of each other, and in the order of their lines.
-- A stretch's lowest RQD, formations and faults, which slices are joined, and the schedule's text.
-  The schedules of 1,000 small made-up sites are compared with those of a slow, plain model.
-- Which stretches are folded and into which neighbor, a folded row's exact class and lowest RQD, and
-  that it lists no other names and has them in order. 10,000 made-up schedules are folded by a slow,
-  plain model too.
-- The tunnel's outline, its legend and its warning. In 12 made-up sites the outline is followed all
-  the way, and every other pixel above the legend's lines has to be as it is without the tunnel.
-- That a crash or a failing disk leaves the old picture or the whole new one, and that the site file
-  is never overwritten.
+The rest is only tested:
+- **Ties.** Tests check which beds are tied to which, that ties never cross, and where a bed pinches
+  out. That sets the bedding, and so where contacts run between the holes and which ground the
+  bedding leaves unknown. Where the holes have the same beds, made-up sites are compared with
+  straight lines. The matching of short logs is compared with every other way to match them. Level
+  beds have to stay level when one hole meets a lens.
+- **Lenses.** Those with different names mustn't be joined. In 2,000 made-up pairs of holes, each
+  lens has to run as it does when it's the only one, or else pinch out at the edge of one that is in
+  its way.
+- **Gaps.** One inside a formation mustn't move the bedding. 1,000 made-up sites, most of them
+  faulted, are compared with and without such gaps.
+- **The guess for one rock.** Tests check that it's also made from a collar that is exactly on a
+  fault, and that it isn't made for any other block.
+- **Warnings.** Tests check that each fault that misses gets its warning, in order, and isn't drawn,
+  and that one with ground on both sides is drawn.
+- **Reading.** Tests check that the site has what its file says, and which files are refused.
+- **The picture.** 27 made-up sites are drawn, at sizes from 800 by 500 to 8000 by 500 and
+  800 by 8000. In each, 60,000 pixels are compared with their points' classes or hatching. The
+  faults, the surface, the columns, the scales and the legend's classes are read back too. Contacts
+  are followed all the way in the 8 layered sites, and are checked along 40 lines across every
+  picture. In those and in 12 crowded sites, each run has to show in its column, unless a poorer one
+  is on top. What is under a name isn't checked, and the shapes of the letters are taken as given.
+- **Faults' names.** In 200 made-up sites with up to eight close faults, stacked names have to be
+  clear of each other, and in the order of their lines.
+- **The schedule.** The schedules of 1,000 small made-up sites are compared with those of a slow,
+  plain model. That checks a stretch's lowest RQD, formations and faults, which slices are joined,
+  and the schedule's text.
+- **Folding.** 10,000 made-up schedules are folded by a slow, plain model too. That checks which
+  stretches are folded and into which neighbor, a folded row's exact class and lowest RQD, and that
+  it lists no other names and has them in order.
+- **The tunnel.** Tests check its outline, its legend and its warning. In 12 made-up sites the
+  outline is followed all the way, and every other pixel above the legend's lines has to be as it is
+  without the tunnel.
+- **Files.** Tests check that a crash or a failing disk leaves the old picture or the whole new one,
+  and that the site file is never overwritten.
