@@ -21,7 +21,7 @@ None.
 11. Folded or not, the schedule's rows cover the tunnel from end to end, with no gap or overlap, and
     its totals add up to the tunnel's length.
 12. Folded or not, no row has a better class than any point that counts in it, or any class at all
-    if some of it was hatched or Unknown.
+    if one of those is hatched, or if some of the row was Unknown before folding.
 13. At least half of every folded row had that row's class before folding.
 14. Folding loses no formation or fault: each is still listed in the row that covers its place.
 
